@@ -1,0 +1,84 @@
+// One message of the new release, and the rules for approving its translation.
+import unicode
+import ./placeholders
+import ./words
+
+// A translation, and the source wording that it was made for, if that's known.
+pub data Translation { source: Text?, text: Text }
+
+// Why a text can't be approved.
+pub type Refusal = blank | mismatch(placeholders.Mismatch)
+
+pub type Status =
+  | approved
+  | stale  // It was translated from other wording, or from wording that isn't known.
+  | untranslated
+  | faulty  // It was translated from this wording, but that translation can't be approved.
+
+// `history` has every translation that the message has had. The last is its current one.
+pub type Message {
+  pub readonly id: Text,
+  pub readonly source: Text,
+  pub readonly word_count: Size,
+  pub readonly history: List<Translation>,
+  pub readonly status: Status,
+  pub readonly is_deferred: Bool,
+}
+  // An approval holds only for this very wording, and only with the same placeholders.
+  claim if @status is :approved {
+    @history.last() is some(current)
+      and current.source == @source
+      and placeholders.are_same(@source, current.text)
+  }
+  claim not (@is_deferred and @status is :approved)
+  claim @word_count == words.split(@source).size
+
+fn is_blank(text: Str) -> Bool { unicode.trim(text).is_empty() }
+
+// Returns none if `text` can be approved as the translation of `source`.
+pub fn refusal(source: Str, text: Str) -> Refusal? {
+  claim (result is none)
+    == (placeholders.are_same(source, text) and (is_blank(source) or not is_blank(text)))
+
+  if is_blank(text) and not is_blank(source) { return :blank }
+  :mismatch(try placeholders.compare(source, text))
+}
+
+fn status_of(source: Str, history: [Translation]) -> Status {
+  current = history.last() else return :untranslated
+  if current.source != source { return :stale }
+  if refusal(source, current.text) is none { :approved } else { :faulty }
+}
+
+pub fn Message.new(id: Str, source: Str, take history: List<Translation>) -> Message {
+  claim result.id == id and result.source == source and result.history == history
+
+  status = status_of(source, history)
+  word_count = words.split(source).size
+  Message { id, source, word_count, history, status, is_deferred: false }
+}
+
+pub fn Message.is_waiting(self) -> Bool { @status is not :approved }
+
+// Makes `text` the translation of the present wording.
+pub fn Message.approve(edit self, text: Str) {
+  claim fails == (refusal(@source, text) is not none)
+  claim if fails { identical(self, old self) }
+  claim if succeeds { @status is :approved and @history.last()?.text == text }
+
+  // No earlier translation is lost.
+  claim every earlier in old @history { @history.has(earlier) }
+
+  if refusal(@source, text) is some(reason) { fail reason }
+  translation = Translation { source: @source, text }
+  if @history.last() != translation { @history.push(translation) }
+  @status = :approved
+  @is_deferred = false
+}
+
+// Marks a message that's waiting as one to come back to.
+pub fn Message.defer(edit self) {
+  claim identical(self, Message { ..old self, is_deferred: (old self).is_waiting() })
+
+  @is_deferred = @is_waiting()
+}

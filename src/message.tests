@@ -1,0 +1,52 @@
+fn translated(old_source: Text?, text: Str, source: Str) -> Message {
+  Message.new("id", source, [Translation { source: old_source, text }])
+}
+
+test "a translation of the same wording is approved already" {
+  expect translated(`Hi {name}`, `Salut {name}`, `Hi {name}`).status is :approved
+  expect translated("", "", "").status is :approved
+}
+
+test "the smallest change to the wording makes a translation stale" {
+  source = each("save", "Save.", "Save ", "Save\n", "")
+  expect translated("Save", "Enregistrer", source).status is :stale
+}
+
+test "a translation of unknown wording is stale" {
+  expect translated(none, "Enregistrer", "Save").status is :stale
+}
+
+test "an existing translation is held to the same checks as a new one" {
+  expect translated(`Hi {name}`, `Salut {nom}`, `Hi {name}`).status is :faulty
+  expect translated("Save", " ", "Save").status is :faulty
+  expect Message.new("id", "Save", []).status is :untranslated
+}
+
+test "an approval is for the new wording, and the old translation is remembered" {
+  var message = translated("Save", "Enregistrer", "Save all")
+  message.defer()
+  message.approve("Tout enregistrer")
+  message.approve("Tout enregistrer")
+  expect message.status is :approved and not message.is_deferred
+  expect message.history == [
+    Translation { source: "Save", text: "Enregistrer" },
+    Translation { source: "Save all", text: "Tout enregistrer" },
+  ]
+
+  // Even going back to the first wording needs another look.
+  expect Message.new("id", each("Save", "Save it all"), message.history).status is :stale
+}
+
+test "a text that's blank or has other placeholders is refused" {
+  var message = translated(`Hi {name}`, `Salut {name}`, `Hi {user}`)
+  expect message.approve(each("", " \u{a0}\n")) fails :blank
+  expect message.approve(`Salut {name}`) fails :mismatch(_)
+  expect message.status is :stale
+}
+
+test "only a message that's waiting can be deferred" {
+  var waiting = translated("a", "x", "b"), approved = translated("a", "x", "a")
+  waiting.defer()
+  approved.defer()
+  expect waiting.is_deferred and waiting.is_waiting() and not approved.is_deferred
+}
