@@ -1,0 +1,19 @@
+// The files that an application ships: JSON objects from a message's id to its text.
+import json
+
+pub type Catalog = Map<Text, Text>
+
+pub fn parse(contents: [u8]) -> Catalog {
+  // Some editors on Windows begin a file with a byte-order mark.
+  json.decode_strict<Catalog>(contents.strip_prefix("\u{feff}") else contents)
+}
+
+test "a catalog keeps its order" {
+  expect parse(`{"b": "1", "a": "2"}`).keys() == ["b", "a"]
+  expect parse("\u{feff}\{}").is_empty()
+}
+
+test "anything but one text for each id is refused" {
+  contents = each("", "[]", `{"a": 1}`, `{"a": null}`, `{"a": {"b": "c"}}`, `{"a": "1", "a": "2"}`)
+  expect parse(contents) fails json.Error { .. }
+}

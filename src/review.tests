@@ -1,0 +1,42 @@
+import ./samples { french_review, review_of }
+
+test "the messages whose wording changed are found" {
+  review = french_review()
+  expect review.messages.map(message => message.status)
+    == [:approved, :stale, :stale, :stale, :untranslated]
+  expect review.messages_waiting() == 4 and review.words_waiting() == 6 + 2 + 3 + 3
+}
+
+test "the translation of a message that was removed is kept" {
+  gone = Translation { source: "Delete this file?", text: "Supprimer ce fichier ?" }
+  expect french_review().retired.keys() == ["gone"] and french_review().retired["gone"] == [gone]
+}
+
+test "an empty text isn't a translation, unless its source is empty too" {
+  sources = `{"a": "Save", "b": ""}`
+  review = review_of(sources, sources, `{"a": "", "b": ""}`)
+  expect review.messages.map(message => message.status) == [:untranslated, :approved]
+}
+
+test "a translation with no old source has to be reviewed" {
+  review = review_of(`{}`, `{"a": "Save"}`, `{"a": "Enregistrer"}`)
+  expect review.messages[0].status is :stale
+}
+
+test "approving lowers the count, and deferring doesn't" {
+  var review = french_review()
+  review.defer(1)
+  expect review.words_waiting() == 14
+  review.approve(3, "Choisissez une couleur")
+  expect review.words_waiting() == 11
+}
+
+test "decisions are undone in reverse, and one that changed nothing isn't counted" {
+  var review = french_review()
+  review.defer(1)
+  review.approve(3, "Choisissez une couleur")
+  review.approve(0, "Enregistrer")
+  expect review.approve(2, "Bonjour") fails :mismatch(_)
+  expect [review.undo(), review.undo(), review.undo()] == [3, 1, none]
+  expect review.messages == french_review().messages
+}
