@@ -1,6 +1,9 @@
 // The state of the interface, and what the translator can do to it. This module doesn't draw.
-import ./message { Message }
+import ./message { Message, Refusal }
 import ./review { Review }
+
+// The outcome of her last action.
+pub type Notice = done(Text) | problem(Text)
 
 pub type App {
   pub readonly review: Review,
@@ -8,6 +11,8 @@ pub type App {
   // start, so that rows don't move while she works.
   queue: List<Size>,
   pub readonly selected: Size = 0,  // a row of the queue
+  pub draft: Text? = none,          // the selected message's translation, while it's being edited
+  pub notice: Notice? = none,
 }
 
 pub fn App.new(take review: Review) -> App {
@@ -27,8 +32,90 @@ pub fn App.message_at(self, row: Size) -> read Message { @review.messages[@queue
 
 pub fn App.current(self) -> read Message { @message_at(@selected) }
 
+// A draft belongs to the selected message, so the selection stays put while there is one.
 pub fn App.select(edit self, row: Size) {
   require row < @queue.size
 
+  if row == @selected or @draft is not none { return }
   @selected = row
+  @notice = none
+}
+
+// Approves her existing translation as it is.
+pub fn App.keep(edit self) {
+  if @current().history.last() is some(translation) {
+    @approve(translation.text)
+  } else {
+    @notice = :problem("There's no translation to keep. Press e to write one.")
+  }
+}
+
+pub fn App.start_editing(edit self) {
+  @draft = @current().history.last()?.text else ""
+  @notice = none
+}
+
+pub fn App.cancel_editing(edit self) {
+  @draft = none
+  @notice = none
+}
+
+// A draft that's refused stays open, to be corrected.
+pub fn App.approve_draft(edit self) {
+  if @draft is some(text) { @approve(text) }
+}
+
+fn App.approve(edit self, text: Str) {
+  @review.approve(@queue[@selected], text) catch reason {
+    @notice = :problem("Not approved. {explain(reason)}")
+    return
+  }
+
+  @draft = none
+  @move_on("Approved")
+}
+
+pub fn explain(reason: Refusal) -> Text {
+  :mismatch(mismatch) = reason else return "The translation is blank."
+  var sentences = List<Text>()
+  if not mismatch.missing.is_empty() { sentences.push("Missing: {mismatch.missing.join(", ")}.") }
+  if not mismatch.unknown.is_empty() {
+    sentences.push("Not in the source: {mismatch.unknown.join(", ")}.")
+  }
+
+  sentences.join(" ")
+}
+
+pub fn App.defer(edit self) {
+  if not @current().is_waiting() {
+    @notice = :problem("This one is approved already.")
+    return
+  }
+
+  @review.defer(@queue[@selected])
+  @move_on("Deferred")
+}
+
+// Reports a decision, and selects the next of the most urgent messages, going round at the end.
+fn App.move_on(edit self, verb: Str) {
+  report = "{verb} {@current().id}."
+  rows = List.filled_by(@queue.size, step => (@selected + 1 + step) % @queue.size)
+  waiting = rows.filter(row => @message_at(row).is_waiting())
+  if waiting.min_by(row => urgency(@message_at(row))) is some(next) {
+    @selected = next
+    is_deferred = @current().is_deferred
+    @notice = :done(if is_deferred { "{report} Only deferred messages are left." } else { report })
+  } else {
+    @notice = :done("{report} Nothing is waiting.")
+  }
+}
+
+pub fn App.undo(edit self) {
+  position = @review.undo() else {
+    @notice = :problem("There's nothing to undo.")
+    return
+  }
+
+  @selected = @queue.find(position) else panic("every message is in the queue")
+  @notice = :done("Took back the decision on {@current().id}.")
 }

@@ -1,11 +1,13 @@
 // What the screen shows, and what each key does.
 import extra/term_ui as ui
 import extra/tui { Run, Style }
-import ./app { App }
+import ./app { App, Notice, explain }
 import ./highlight
-import ./message { Message, Status }
+import ./message { Message, Status, refusal }
 
 const muted = Style { dim: true }
+const warning = Style { color: :yellow }
+const max_editor_rows = 5
 const label_width = 6
 const scroll_rows = 5
 
@@ -30,10 +32,47 @@ pub fn show(edit app: App) {
       queue(edit app)
       details(app)
     })
+
+    if app.draft is none { decision_keys(edit app) } else { editor(edit app) }
   }
 
-  if ui.is_pressed(:char('q'), help: "quit") { ui.quit() }
+  if app.draft is none and ui.is_pressed(:char('q'), help: "quit") { ui.quit() }
+  if app.notice is some(notice) { notice_line(notice) } else { ui.label("") }
   ui.key_help()
+}
+
+fn decision_keys(edit app: App) {
+  if ui.is_pressed(:char('k'), help: "keep") { app.keep() }
+  if ui.is_pressed(:char('e'), help: "edit") { app.start_editing() }
+  if ui.is_pressed(:char('d'), help: "defer") { app.defer() }
+  if ui.is_pressed(:char('u'), help: "undo") { app.undo() }
+}
+
+fn editor(edit app: App) {
+  ui.panel("Edit (Enter approves, Ctrl-J starts a line)", padding: (1, 0), () => {
+    source = app.current().source
+    edit draft = app.draft else return
+    is_submitted = ui.text_input("draft", edit draft, max_rows: max_editor_rows)
+    ui.autofocus("draft")
+    if refusal(source, draft) is some(reason) {
+      ui.text(explain(reason), style: warning)
+    } else {
+      ui.label("The placeholders match.", style: muted)
+    }
+
+    if is_submitted { app.approve_draft() }
+    if ui.is_pressed(:escape, help: "discard the edit") { app.cancel_editing() }
+
+    // Tab would move the focus to the queue, where her typing would be lost.
+    ui.intercept_keys(event => event is :key(:tab, _))
+  })
+}
+
+fn notice_line(notice: Notice) {
+  match notice {
+    :done(text) => ui.text(text)
+    :problem(text) => ui.text(text, style: Style { color: :red, bold: true })
+  }
 }
 
 fn header(app: App) {
@@ -92,9 +131,10 @@ fn wordings(message: Message) {
   }
 
   ui.label("")
-  match current {
-    some(translation) => field("Yours", [Run { text: translation.text }])
-    none => field("Yours", [Run { text: "none yet", style: muted }])
+  translation = current else return field("Yours", [Run { text: "none yet", style: muted }])
+  field("Yours", [Run { text: translation.text }])
+  if refusal(message.source, translation.text) is some(reason) {
+    field("", [Run { text: explain(reason), style: warning }])
   }
 }
 

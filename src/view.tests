@@ -3,6 +3,8 @@ import ./review { Review }
 import ./samples { french_review, review_of }
 
 const down = "\x1b[B"
+const escape = "\x1b"
+const clear_line = "\x15"
 const page_down = "\x1b[6~"
 
 type Desk { app: App, session: ui.Session }
@@ -18,6 +20,12 @@ fn Desk.frame_after(edit self, keys: Str) -> tui.Frame {
 
 // Types the keys, and returns the text on the screen.
 fn Desk.press(edit self, keys: Str) -> Text { @frame_after(keys).text() }
+
+// The approved translation of the message that has this id.
+fn Desk.approved(self, id: Str) -> Text? {
+  message = try @app.review.messages.first_where(message => message.id == id)
+  if message.is_waiting() { none } else { message.history.last()?.text }
+}
 
 fn underlined(frame: tui.Frame) -> List<Text> {
   frame.runs().flat_map(row => row.filter(run => run.style.underline).map(run => run.text))
@@ -50,5 +58,63 @@ test "a message that's taller than the screen scrolls, and the next starts at it
 
 test "a release may have no messages" {
   var desk = Desk(review_of(`{}`, `{}`, `{}`))
-  expect desk.press(down).contains("no messages")
+  expect desk.press("{down}kedu").contains("no messages")
+}
+
+test "k keeps a translation, and moves on" {
+  var desk = Desk(french_review())
+  screen = desk.press("{down}{down}k")
+  expect desk.approved("colour") == "Choisissez une couleur"
+  expect screen.contains("11 words waiting") and screen.contains("delete (untranslated)")
+  expect desk.press("k").contains("no translation to keep")
+}
+
+test "a translation whose placeholder was renamed can't be kept" {
+  var desk = Desk(french_review())
+  expect desk.press("{down}k").contains(`Not approved. Missing: {user}. Not in the source: {name}.`)
+  expect desk.approved("greeting") is none
+}
+
+test "an edit is approved only once its placeholders match" {
+  var desk = Desk(french_review())
+  expect desk.press("{down}e{clear_line}Quel kiosque, dude\r")
+    .contains(`Not approved. Missing: {user}.`)
+  expect desk.press("\t{down} \{user}").contains("The placeholders match.")
+  expect desk.press("\r").contains("colour (stale)")
+  expect desk.approved("greeting") == `Quel kiosque, dude {user}` and not desk.session.has_quit()
+}
+
+test "Esc discards an edit" {
+  var desk = Desk(french_review())
+  expect not desk.press("exyz{escape}").contains("xyz")
+  expect desk.press("{down}e").contains("greeting (stale)")
+    and desk.app.draft == `Bonjour, {name} !`
+}
+
+test "the editor changes nothing that she didn't" {
+  var desk = Desk(review_of(`{"a": "x"}`, `{"a": "y"}`, `{"a": " a\tb\r\nc\u00a0\u200f\u001b\n"}`))
+  _ = desk.press("e!\r")
+  expect desk.approved("a") == " a\tb\r\nc\u{a0}\u{200f}\x1b\n!"
+}
+
+test "deferred messages come round again after the rest" {
+  var desk = Desk(french_review())
+  expect desk.press("{down}ddd").contains("trial (stale)")
+  screen = desk.press("k")
+  expect screen.contains("greeting (deferred)")
+    and screen.contains("Only deferred messages are left")
+  expect screen.contains("8 words waiting")
+}
+
+test "u goes back to the last decision and takes it back" {
+  var desk = Desk(french_review())
+  screen = desk.press("ku")
+  expect screen.contains("trial (stale)") and screen.contains("14 words waiting")
+  expect desk.press("u").contains("nothing to undo")
+}
+
+test "it says when the queue is empty" {
+  var desk = Desk(review_of(`{"a": "x"}`, `{"a": "y"}`, `{"a": "z"}`))
+  expect desk.press("k").contains("Nothing is waiting.")
+  expect desk.press("d").contains("approved already")
 }
