@@ -1,0 +1,72 @@
+fn carried(before: Str, after: Str, translation: Str) -> Text? {
+  if carry(before, after, translation) is :carried(text, _) { text } else { none }
+}
+
+test "a changed number is carried over" {
+  expect carry("Ends in 14 days.", "It expires in 30 days!", "Finit dans 14 jours.")
+    == :carried("Finit dans 30 jours.", [Change { from: "14", to: "30" }])
+  expect carried("Up to 5 files", "Up to 20 files", "最大5件のファイル") == "最大20件のファイル"
+}
+
+test "numbers go by their values, wherever the translation has put them" {
+  expect carried("Step 2 of 5", "Step 5 of 2", "5 中 2") == "2 中 5"
+  expect carried("1 of 14 days", "2 of 14 days", "14 jours, n° 1") == "14 jours, n° 2"
+}
+
+test "the translation's own separators are kept" {
+  expect carried("Pay $4.99", "Pay $12.50", "Payez 4,99 $") == "Payez 12,50 $"
+  expect carried("1,000 files", "2,500 files", "1\u{202f}000 fichiers") == "2\u{202f}500 fichiers"
+  expect carried("1,000 files", "500 files", "1.000 Dateien") == "500 Dateien"
+}
+
+test "part of a longer number or of a placeholder is never changed" {
+  expect carried("1 of 1,000", "2 of 1,000", "1 sur 1 000") == "2 sur 1 000"
+  expect carried(`{0} has 0 left`, `{0} has 7 left`, `{0} en a 0`) == `{0} en a 7`
+}
+
+test "nothing is carried if the numbers are the same" {
+  expect carry("Wait 5 days", "Allow 5 days", "Attendez cinq jours") == :unchanged
+  expect carry("Wait", "Stop", "Attendez 5") == :unchanged
+}
+
+test "a number is left alone if there's any doubt" {
+  (before, after, translation) = each(
+    ("5 of 5", "5 of 6", "5 sur 5"),  // Which 5?
+    ("In 5 days", "In 6 days", "Dans 5 jours (5 j)"),
+    ("In 5 days", "In 6 days", "Dans cinq jours"),
+    ("In 5 days", "In 6 days", "بعد ٥ أيام"),
+    ("In 5 days", "In 5 to 7 days", "Dans 5 jours"),
+    ("In 5 days", "Soon", "Dans 5 jours"),
+    ("Soon", "In 5 days", "Bientôt"),
+    ("Up to 10 MB", "Up to 2 GB", "Jusqu'à 10 Mo"),  // The unit changed too.
+    ("In 1 day", "In 2 days", "Dans 1 jour"),
+    ("The 1st try", "The 2nd try", "Le 1er essai"),
+    ("At -5 degrees", "At 10 degrees", "À -5 degrés"),
+    ("500 files", "1,000 files", "500 Dateien"),  // How does this language write thousands?
+    ("5 files kept, 3 files lost", "4 files lost, 6 files kept", "5 gardés, 3 perdus"),
+    ("2 cats, 3 dogs", "4 cats, 6 dogs", "2 chats, trois chiens"),  // It's all or nothing.
+  )
+  expect carry(before, after, translation) == :unclear
+}
+
+test "each number lands in its own place" (a: u8, b: u8, new_a: u16, new_b: u16) {
+  result = carry("{a} cats and {b} dogs", "{new_a} cats and {new_b} dogs", "{b} chiens, {a} chats")
+  if a == new_a and b == new_b {
+    expect result == :unchanged
+  } else if a == b {
+    expect result == :unclear
+  } else {
+    expect result is :carried(text, _) and text == "{new_b} chiens, {new_a} chats"
+  }
+}
+
+test "nothing but the number changes" (prefix: Text, suffix: Text, from: u16, to: u16) {
+  translation = "{prefix}<{from}>{suffix}"
+  if carried("In {from} days", "In {to} days", translation) is some(text) {
+    expect text == "{prefix}<{to}>{suffix}"
+  }
+}
+
+test "any texts can be compared" (before: Text, after: Text, translation: Text) {
+  _ = carry(before, after, translation)
+}
