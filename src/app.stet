@@ -1,24 +1,30 @@
 // The state of the interface, and what the translator can do to it. This module doesn't draw.
+import ./memory { Memory }
 import ./message { Message, Refusal }
 import ./review { Review }
+import ./suggestions { Suggestion }
 
 // The outcome of her last action.
 pub type Notice = done(Text) | problem(Text)
 
 pub type App {
   pub readonly review: Review,
+  memory: Memory,
   // The positions of the review's messages, in the order that they're listed. It's fixed at the
   // start, so that rows don't move while she works.
   queue: List<Size>,
   pub readonly selected: Size = 0,  // a row of the queue
-  pub draft: Text? = none,          // the selected message's translation, while it's being edited
+  pub readonly suggestions: List<Suggestion> = [],  // for the selected message
+  pub draft: Text? = none,  // the selected message's translation, while it's being edited
   pub notice: Notice? = none,
 }
 
 pub fn App.new(take review: Review) -> App {
   var queue: List<Size> = List.filled_by(review.messages.size, position => position)
   queue.sort_by_int(position => urgency(review.messages[position]))
-  App { review, queue }
+  var app = App { memory: Memory.new(review), review, queue }
+  if app.row_count() > 0 { app.go_to(0) }
+  app
 }
 
 // Lower comes sooner.
@@ -36,8 +42,12 @@ pub fn App.current(self) -> read Message { @message_at(@selected) }
 pub fn App.select(edit self, row: Size) {
   require row < @queue.size
 
-  if row == @selected or @draft is not none { return }
+  if row != @selected and @draft is none { @go_to(row) }
+}
+
+fn App.go_to(edit self, row: Size) {
   @selected = row
+  @suggestions = @memory.suggest(@review, @queue[row])
   @notice = none
 }
 
@@ -52,6 +62,12 @@ pub fn App.keep(edit self) {
 
 pub fn App.start_editing(edit self) {
   @draft = @current().history.last()?.text else ""
+  @notice = none
+}
+
+// A borrowed translation is only a draft, since it was made for another message or wording.
+pub fn App.borrow(edit self, rank: Size) {
+  @draft = @suggestions[rank].text
   @notice = none
 }
 
@@ -101,12 +117,13 @@ fn App.move_on(edit self, verb: Str) {
   report = "{verb} {@current().id}."
   rows = List.filled_by(@queue.size, step => (@selected + 1 + step) % @queue.size)
   waiting = rows.filter(row => @message_at(row).is_waiting())
-  if waiting.min_by(row => urgency(@message_at(row))) is some(next) {
-    @selected = next
-    is_deferred = @current().is_deferred
-    @notice = :done(if is_deferred { "{report} Only deferred messages are left." } else { report })
-  } else {
+  @go_to(waiting.min_by(row => urgency(@message_at(row))) else @selected)
+  if waiting.is_empty() {
     @notice = :done("{report} Nothing is waiting.")
+  } else if @current().is_deferred {
+    @notice = :done("{report} Only deferred messages are left.")
+  } else {
+    @notice = :done(report)
   }
 }
 
@@ -116,6 +133,6 @@ pub fn App.undo(edit self) {
     return
   }
 
-  @selected = @queue.find(position) else panic("every message is in the queue")
+  @go_to(@queue.find(position) else panic("every message is in the queue"))
   @notice = :done("Took back the decision on {@current().id}.")
 }

@@ -4,6 +4,8 @@ import extra/tui { Run, Style }
 import ./app { App, Notice, explain }
 import ./highlight
 import ./message { Message, Status, refusal }
+import ./numbers { Carry }
+import ./suggestions { Suggestion }
 
 const muted = Style { dim: true }
 const warning = Style { color: :yellow }
@@ -43,6 +45,10 @@ pub fn show(edit app: App) {
 
 fn decision_keys(edit app: App) {
   if ui.is_pressed(:char('k'), help: "keep") { app.keep() }
+  for rank, digit in "123456789".char_list()[..app.suggestions.size] {
+    if ui.is_pressed(:char(digit), help: if rank == 0 { "borrow" } else { "" }) { app.borrow(rank) }
+  }
+
   if ui.is_pressed(:char('e'), help: "edit") { app.start_editing() }
   if ui.is_pressed(:char('d'), help: "defer") { app.defer() }
   if ui.is_pressed(:char('u'), help: "undo") { app.undo() }
@@ -105,7 +111,13 @@ fn details(app: App) {
 
   // Each message has its own component, so that it starts at its top.
   ui.panel(title, width: :fill, padding: (1, 0), () => ui.component(message.id, () => {
-    ui.scroll("details", takes_focus: false, () => wordings(message))
+    ui.scroll("details", takes_focus: false, () => {
+      wordings(message)
+      ui.separator()
+      if app.suggestions.is_empty() { ui.text("No earlier translation is close.", style: muted) }
+      for rank, found in app.suggestions { suggestion(rank, found, message.source) }
+    })
+
     ui.intercept_keys(event => {
       match event {
         :key(:page_up, :plain) => ui.scroll_by("details", -scroll_rows)
@@ -133,10 +145,43 @@ fn wordings(message: Message) {
   ui.label("")
   translation = current else return field("Yours", [Run { text: "none yet", style: muted }])
   field("Yours", [Run { text: translation.text }])
-  if refusal(message.source, translation.text) is some(reason) {
-    field("", [Run { text: explain(reason), style: warning }])
+  if refusal(message.source, translation.text) is some(reason) { remark(explain(reason)) }
+}
+
+// The words that the new wording doesn't have are highlighted, since those are what she has to
+// edit.
+fn suggestion(rank: Size, found: Suggestion, wording: Str) {
+  (closeness, color) = match found.closeness {
+    :exact => ("exact", tui.Color.green)
+    :approximate(percent) => ("{percent}%", tui.Color.usual)
+  }
+
+  if rank > 0 { ui.label("") }
+  ui.styled_text(
+    runs: [
+      Run { text: "{rank + 1}".pad_end(label_width), style: Style { color: :cyan, bold: true } },
+      Run { text: closeness, style: Style { color, bold: true } },
+      Run { text: " from {found.id}", style: muted },
+    ],
+    wraps: false,
+  )
+  if found.closeness is not :exact { field("", highlight.changes(found.source, wording).before) }
+  field("", [Run { text: found.text, style: Style { color: :cyan } }])
+  if number_note(found.carry) is some(note) { remark(note) }
+  if refusal(wording, found.text) is some(reason) { remark(explain(reason)) }
+}
+
+fn number_note(carry: Carry) -> Text? {
+  match carry {
+    :unchanged => none
+    :unclear => "The numbers differ, and weren't carried over."
+    :carried(_, changes) => {
+      "Carried over: {changes.map(change => "{change.from} → {change.to}").join(", ")}."
+    }
   }
 }
+
+fn remark(text: Str) { field("", [Run { text, style: warning }]) }
 
 fn field(label: Str, take runs: List<Run>) {
   ui.row(() => {

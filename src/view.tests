@@ -39,7 +39,9 @@ test "the first stale message is shown, with its changed words highlighted" {
   expect screen.contains("Was   Your trial ends in 14 days.")
   expect screen.contains("Now   Your trial ends in 30 days.")
   expect screen.contains("Yours Votre essai se termine dans 14 jours.")
-  expect underlined(desk.frame_after("")) == ["14", "30"]
+
+  // The last is in the suggestion.
+  expect underlined(desk.frame_after("")) == ["14", "30", "14"]
 }
 
 test "the arrows move through the queue, which ends with what's approved" {
@@ -117,4 +119,23 @@ test "it says when the queue is empty" {
   var desk = Desk(review_of(`{"a": "x"}`, `{"a": "y"}`, `{"a": "z"}`))
   expect desk.press("k").contains("Nothing is waiting.")
   expect desk.press("d").contains("approved already")
+}
+
+test "a digit borrows a suggestion with its number carried over, and Enter approves it" {
+  var desk = Desk(french_review())
+  screen = desk.press("2")
+  expect screen.contains("1     83% from trial") and screen.contains("Carried over: 14 → 30.")
+  expect desk.app.draft is none
+  _ = desk.press("1")
+  expect desk.approved("trial") is none
+  expect desk.press("\r").contains("No earlier translation is close.")
+  expect desk.approved("trial") == "Votre essai se termine dans 30 jours."
+  expect desk.press("{down}{down}").contains("1     exact from gone")
+}
+
+test "a suggestion says what's wrong with it, and is checked like any edit" {
+  var desk =
+    Desk(review_of(`{"a": "{n} has 5 of 5"}`, `{"a": "{m} has 5 of 6"}`, `{"a": "{n} a 5 sur 5"}`))
+  expect desk.press("").contains("The numbers differ")
+  expect desk.press("1\r").contains("Not approved.") and desk.approved("a") is none
 }
