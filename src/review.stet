@@ -1,6 +1,7 @@
 // All the messages of a release, and the translator's decisions about them.
 import ./catalog { Catalog }
 import ./message { Message, Translation }
+import ./saved { Entry, Saved }
 
 // The translations that each message has had, by its id. The last is the current one.
 pub type Histories = Map<Text, List<Translation>>
@@ -14,24 +15,51 @@ pub type Review {
   undo_stack: List<Undo> = [],
 }
 
-// `existing` has translations of `old_sources`.
-pub fn Review.new(old_sources: Catalog, new_sources: Catalog, existing: Catalog) -> Review {
+// `existing` has translations of `old_sources`, and `saved` is what earlier sessions left.
+pub fn Review.new(
+  old_sources: Catalog,
+  new_sources: Catalog,
+  existing: Catalog,
+  saved: Saved = Saved.empty(),
+) -> Review {
   var histories = Histories()
+  for id, entry in saved.messages { histories[id] = entry.translations }
   for id, text in existing {
     source = old_sources.get(id)
 
     // Other tools write an empty text for a message that hasn't been translated.
     if text.is_empty() and source != "" { continue }
-    histories[id] = [Translation { source, text }]
+    add_existing(
+      edit histories.get_or_insert(id, []),
+      Translation { source, text },
+      new_sources.get(id),
+    )
   }
 
   var messages = List<Message>()
   for id, source in new_sources {
-    messages.push(Message.new(id, source, histories.get(id) else []))
+    var message = Message.new(id, source, histories.get(id) else [])
+    if saved.messages.get(id)?.status == :deferred { message.defer() }
+    messages.push(message)
   }
 
-  histories.retain((id, _) => not new_sources.has(id))
+  histories.retain((id, history) => not new_sources.has(id) and not history.is_empty())
   Review { messages, retired: histories }
+}
+
+fn add_existing(edit history: List<Translation>, take existing: Translation, new_source: Str?) {
+  // The saved file knows better which wording a text was for. Otherwise a translation that she
+  // deferred in one release would pass for approved in the next, whose old source is that wording.
+  if history.any(known => known.text == existing.text) { return }
+
+  // A change to a translation of other wording doesn't displace what she approved for this one.
+  if new_source is some(wording)
+      and existing.source != wording
+      and history.last()?.source == wording {
+    history.insert(history.size - 1, existing)
+  } else {
+    history.push(existing)
+  }
 }
 
 pub fn Review.approve(edit self, position: Size, text: Str) {
@@ -74,4 +102,12 @@ pub fn Review.words_waiting(self) -> Int {
     == @messages.sum(message => if message.status is :approved { 0 } else { message.word_count })
 
   @messages.sum(message => if message.is_waiting() { Int(message.word_count) } else { 0 })
+}
+
+pub fn Review.to_saved(self) -> Saved {
+  claim result.words_waiting == @words_waiting()
+
+  var entries = Map.of(@messages, message => (message.id, Entry.of(message)))
+  for id, translations in @retired { entries[id] = Entry { status: :removed, translations } }
+  Saved { words_waiting: @words_waiting(), messages: entries }
 }

@@ -1,0 +1,35 @@
+// The translation file that a review is saved in.
+import json { Json }
+import ./message { Message, Translation }
+
+pub data Saved { words_waiting: Int, messages: Map<Text, Entry> }
+
+// `translations` has the oldest first, and ends with the current one.
+pub data Entry { status: Progress, translations: List<Translation> }
+
+// This is for whoever reads the file. Approval isn't read back from it, but is worked out again
+// from the wording of each translation.
+pub type Progress = approved | waiting | deferred | removed
+
+pub Saved is Json { is_saved = true }
+
+pub fn Saved.empty() -> Saved { Saved { words_waiting: 0, messages: Map() } }
+
+pub fn Entry.of(message: Message) -> Entry {
+  claim (result.status is :approved) == (message.status is :approved)
+  claim result.translations == message.history
+
+  status: Progress = if message.is_deferred {
+    :deferred
+  } else if message.is_waiting() {
+    :waiting
+  } else {
+    :approved
+  }
+
+  Entry { status, translations: message.history }
+}
+
+pub fn Saved.encode(self) -> Text { json.pretty(json.encode(self)) + "\n" }
+
+pub fn decode(contents: [u8]) -> Saved { json.decode_saved<Saved>(contents) }

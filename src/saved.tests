@@ -1,0 +1,113 @@
+import ./catalog
+import ./review { Review }
+import ./samples { french_json, french_review, new_json, old_json, review_of }
+
+// Saves `review`, and starts another session on that file.
+fn resumed(review: Review, old_sources: Str, new_sources: Str, existing: Str) -> Review {
+  file = decode(review.to_saved().encode())
+  Review.new(catalog.parse(old_sources), catalog.parse(new_sources), catalog.parse(existing), file)
+}
+
+test "the file has each translation with its wording, and the count of words waiting" {
+  var review =
+    review_of(`{"a": "Open"}`, `{"a": "Open it", "b": "Two words"}`, `{"a": "Ouvrir", "c": "?"}`)
+  review.approve(0, "L'ouvrir")
+  expect json.equals(review.to_saved().encode(), `
+    {
+      "words_waiting": 2,
+      "messages": {
+        "a": {
+          "status": "approved",
+          "translations": [
+            {"source": "Open", "text": "Ouvrir"},
+            {"source": "Open it", "text": "L'ouvrir"}
+          ]
+        },
+        "b": {"status": "waiting", "translations": []},
+        "c": {"status": "removed", "translations": [{"text": "?"}]}
+      }
+    }
+    `)
+}
+
+test "a catalog isn't taken for a saved review" {
+  expect decode(each(`{}`, french_json, "")) fails json.Error { .. }
+}
+
+test "a session carries on where the last one stopped" {
+  var review = french_review()
+  review.approve(3, "Choisissez une couleur")
+  review.defer(1)
+  next = resumed(review, old_json, new_json, french_json)
+  expect next.messages == review.messages and next.retired == review.retired
+}
+
+test "an approval lapses when the wording changes again" {
+  var review = review_of(`{"a": "One"}`, `{"a": "Two"}`, `{"a": "Un"}`)
+  review.approve(0, "Deux")
+  expect resumed(review, `{"a": "One"}`, `{"a": "Two!"}`, `{"a": "Un"}`).messages[0].status
+    is :stale
+}
+
+test "a deferred translation is still stale in the next release, though its wording has settled" {
+  var review = review_of(`{"a": "One"}`, `{"a": "Two"}`, `{"a": "Un"}`)
+  review.defer(0)
+  expect resumed(review, `{"a": "Two"}`, `{"a": "Two"}`, `{"a": "Un"}`).messages[0].status is :stale
+}
+
+test "a correction to the existing file is taken in, but not over a newer approval" {
+  (before, after) = (`{"a": "One", "b": "Same"}`, `{"a": "Two", "b": "Same"}`)
+  var review = review_of(before, after, `{"a": "Unn", "b": "Paril"}`)
+  review.approve(0, "Deux")
+  next = resumed(review, before, after, `{"a": "Un", "b": "Pareil"}`)
+  expect next.words_waiting() == 0
+  expect next.messages.map(message => message.history.map(translation => translation.text))
+    == [["Unn", "Un", "Deux"], ["Paril", "Pareil"]]
+}
+
+test "a message that's removed and brought back has its translation" {
+  review = review_of(`{"a": "One"}`, `{}`, `{"a": "Un"}`)
+  expect resumed(review, `{}`, `{"a": "One"}`, `{}`).messages[0].status is :approved
+}
+
+table Wording | text: Str      | word_count: Int | has_name: Bool {
+  short       | "Hello"        | 1               | false
+  long        | "Hello there"  | 2               | false
+  named       | `Hello {name}` | 1               | true
+}
+
+fn Wording.catalog(self) -> Text { json.object().text("a", @text).finish() }
+
+type Step = release(Wording) | approve(has_name: Bool) | defer
+
+// The application's file is never updated here, though its old source moves on with each release.
+test "over many releases, a message is approved only for the wording that she last saw" (
+  steps: List<Step>,
+) {
+  var wording = Wording.short, seen = Wording.short, texts: List<Text> = ["Salut"]
+  var review = review_of(`{"a": "Hello"}`, `{"a": "Hello"}`, `{"a": "Salut"}`)
+  for number, step in steps {
+    match step {
+      :release(next) => {
+        review = resumed(review, wording.catalog(), next.catalog(), `{"a": "Salut"}`)
+        wording = next
+      }
+      :approve(has_name) => {
+        text = if has_name { "{number} \{name}" } else { "{number}" }
+        if has_name == wording.has_name {
+          review.approve(0, text)
+          texts.push(text)
+          seen = wording
+        } else {
+          expect review.approve(0, text) fails :mismatch(_)
+        }
+      }
+      :defer => review.defer(0)
+    }
+
+    file = review.to_saved()
+    expect (file.messages["a"].status is :approved) == (seen == wording)
+    expect file.words_waiting == if seen == wording { 0 } else { wording.word_count }
+    expect file.messages["a"].translations.map(translation => translation.text) == texts
+  }
+}
