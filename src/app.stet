@@ -17,6 +17,7 @@ pub type App {
   pub readonly suggestions: List<Suggestion> = [],  // for the selected message
   pub draft: Text? = none,  // the selected message's translation, while it's being edited
   pub notice: Notice? = none,
+  pub save_problem: Text? = none,  // It stays on the screen until a save succeeds.
 }
 
 pub fn App.new(take review: Review) -> App {

@@ -1,14 +1,17 @@
-// restale OLD NEW EXISTING
+// restale OLD NEW EXISTING OUT
 //
 // Takes a translator through the messages whose source wording has changed.
 import cli
 import io
+import json
 import screen_io { ScreenIo }
 import terminal
 import extra/term_ui as ui
 import ./app { App }
 import ./catalog { Catalog }
 import ./review { Review }
+import ./saved { Saved }
+import ./saving { SaveFile }
 import ./view
 
 // Reviews the translations that a new release has left behind.
@@ -16,10 +19,11 @@ data Options {
   old_sources: cli.File,  // the source text that was translated
   new_sources: cli.File,  // the source text of the new release
   existing: cli.File,     // the translations of OLD
+  out: cli.File,          // where to save the review, and to resume it from
 }
 
 Options is cli.Cli {
-  old_sources as "OLD", new_sources as "NEW", existing as "EXISTING"
+  old_sources as "OLD", new_sources as "NEW", existing as "EXISTING", out as "OUT"
 }
 
 // How long the program has to finish after a signal such as SIGTERM.
@@ -34,14 +38,28 @@ fn load_catalog(file: cli.File) -> Catalog {
   }
 }
 
+fn load_saved(file: cli.File) -> (Saved, SaveFile) {
+  contents = io.read(file.path()) catch e {
+    if e.reason is :missing { return (Saved.empty(), SaveFile.new(file.path(), none)) }
+    fail Failure { message: "can't read {e}" }
+  }
+
+  earlier = saved.decode(contents) catch e {
+    fail Failure { message: "{file} exists and isn't a saved review, so it's left alone: {e}" }
+  }
+
+  (earlier, SaveFile.new(file.path(), contents))
+}
+
 // Takes over the terminal, runs the view until it ends, and then puts the terminal back.
-fn run_on_screen(edit app: App) -> ui.Ending {
+fn run_on_screen(edit app: App, edit file: SaveFile) -> ui.Ending {
   (ending, received) = terminal.full_screen(time_to_stop, screen => with ScreenIo = screen.io() {
     // The mouse is left to the terminal, so that she can select text to copy. `ui.run` would copy
     // the whole review twice for each key.
     options = ui.Options { uses_mouse: false, uses_alt: false }
     ui.run_without_undo(options, (edit provider) => with ui.View = edit provider {
       view.show(edit app)
+      saving.handle_events(edit app, edit file)
     })
   }) catch e {
     fail Failure { message: "can't use the terminal: {e}" }
@@ -52,12 +70,31 @@ fn run_on_screen(edit app: App) -> ui.Ending {
   ending
 }
 
+// Saves her decisions however the screen ended.
+fn finish(review: Review, edit file: SaveFile) {
+  if review.revision == 0 {
+    return Console.print("No changes. {review.describe_waiting()}")
+  }
+
+  if file.is_behind(review) {
+    file.save(review) catch e {
+      Console.print(json.pretty(json.encode(review.new_approvals())))
+      fail Failure { message: "can't save, so what you approved is printed above: {e}" }
+    }
+  }
+
+  Console.print(saving.summary(review, file))
+}
+
 fn run(options: Options) -> u8 {
   old_sources = load_catalog(options.old_sources)
   new_sources = load_catalog(options.new_sources)
   existing = load_catalog(options.existing)
-  var app = App.new(Review.new(old_sources, new_sources, existing))
-  match run_on_screen(edit app) {
+  var (earlier, file) = load_saved(options.out)
+  var app = App.new(Review.new(old_sources, new_sources, existing, earlier))
+  ending = run_on_screen(edit app, edit file)
+  finish(app.review, edit file)
+  match ending {
     :quit => 0
     :interrupted => 130  // as a shell reports Ctrl-C
   }

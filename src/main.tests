@@ -1,11 +1,13 @@
 // These tests run the real main on a simulated machine.
 import extra/tui
 import server/scenarios {
-  CommandResult, HostProcess, becomes_true, run_command, start_command, write_file,
+  CommandResult, HostProcess, becomes_true, power_loss, read_file, run_command, set_disk_fault,
+  start_command, wait, write_file,
 }
+import unix
 import ./samples
 
-const arguments = "old.json new.json fr.json"
+const arguments = "old.json new.json fr.json out.json"
 
 // Runs a scene on a machine that has the sample's files.
 fn with_sample_files(scene: fn()) {
@@ -35,18 +37,108 @@ fn start(expected: Str) -> HostProcess {
   process
 }
 
-test "q quits, and Ctrl-C isn't a success" with scenarios {
-  (key, exit_code) = each(("q", 0), ("\x03", 130))
+fn quit(process: HostProcess) {
+  process.type_text("q")
+  expect process.wait_for_exit(5s) == 0
+}
+
+fn saved_count() -> Int? { saved.decode(try read_file("out.json")).words_waiting }
+
+test "a review is saved and resumed, and the files that were loaded don't change" with scenarios {
+  with_sample_files(() => {
+    first = start("14 words waiting")
+    press(first, "1\rd", "8 words waiting")
+    press(first, "s", "Saved out.json. 8 words waiting in 3 messages.")
+    quit(first)
+    expect saved_count() == 8
+
+    second = start("colour (stale)")
+    press(second, "k1\r", "greeting (deferred)")
+    quit(second)
+    expect saved_count() == 2
+    expect second.terminal_output().contains("Saved out.json. 2 words waiting in 1 message.")
+    expect read_file("old.json") == samples.old_json and read_file("new.json") == samples.new_json
+    expect read_file("fr.json") == samples.french_json
+  })
+}
+
+test "a look that changes nothing is saved only if she asks" with scenarios {
+  with_sample_files(() => {
+    quit(start("14 words waiting"))
+    expect saved_count() is none
+    press(start("14 words waiting"), "s", "Saved")
+    expect saved_count() == 14
+  })
+}
+
+test "s and q are just letters in the editor" with scenarios {
+  with_sample_files(() => press(start("14 words waiting"), "e quoi sinon", "jours. quoi sinon"))
+}
+
+test "her decisions are saved at Ctrl-C or a signal" with scenarios {
+  signal: unix.SignalKind? = each(none, :term, :hup)
   with_sample_files(() => {
     process = start("14 words waiting")
-    process.type_text(key)
-    expect process.wait_for_exit(5s) == exit_code
+    press(process, "1\r", "8 words waiting")
+    if signal is some(kind) { process.signal(kind) } else { process.type_text("\x03") }
+    expect process.wait_for_exit(5s) is some(code) and code > 128
+    expect saved_count() == 8
+  })
+}
+
+test "a decision, or its undoing, outlasts a power cut a moment later" with scenarios {
+  with_sample_files(() => {
+    process = start("14 words waiting")
+    press(process, "1\r", "8 words waiting")
+    expect becomes_true(2s, () => saved_count() == 8)
+    press(process, "u", "14 words waiting")
+    wait(2s)
+    power_loss()
+    expect saved_count() == 14
+  })
+}
+
+test "q doesn't leave while the disk is failing, and saving recovers with it" with scenarios {
+  fault: scenarios.DiskFault = each(:full, :error, :error_after(1))
+  with_sample_files(() => {
+    process = start("14 words waiting")
+    set_disk_fault(fault)
+    press(process, "1\rq", "Not saved")
+    press(process, "dk", "5 words waiting")
+    set_disk_fault(:ok)
+    expect becomes_true(5s, () => not screen(process).contains("Not saved"))
+    quit(process)
+    expect saved_count() == 5
+  })
+}
+
+test "of two sessions that save at once, one is told, and its approvals are printed"
+    with scenarios {
+  with_sample_files(() => {
+    sessions = [start("14 words waiting"), start("14 words waiting")]
+    for number, session in sessions { session.type_text("e version{number}\rs") }
+    expect becomes_true(5s, () => sessions.any(session => screen(session).contains("Not saved")))
+    refused = if screen(sessions[0]).contains("Not saved") { 0 } else { 1 }
+
+    quit(sessions[1 - refused])
+    sessions[refused].type_text("\x03")
+    expect sessions[refused].wait_for_exit(5s) == 1
+    expect sessions[refused].terminal_output().contains("jours. version{refused}\"")
+    expect read_file("out.json") is some(file) and file.contains("version{1 - refused}")
+  })
+}
+
+test "an output that isn't a saved review is left alone" with scenarios {
+  with_sample_files(() => {
+    result = run_command("old.json new.json fr.json fr.json")
+    expect result.exit_code == 1 and result.stderr.contains("isn't a saved review")
+    expect read_file("fr.json") == samples.french_json
   })
 }
 
 test "a file that's missing or damaged is named" with scenarios {
   with_sample_files(() => {
-    expect run_command("old.json typo.json fr.json") == CommandResult {
+    expect run_command("old.json typo.json fr.json out.json") == CommandResult {
       exit_code: 1,
       stderr: "restale: can't read \"typo.json\": no such file or folder\n",
     }

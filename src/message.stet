@@ -1,10 +1,13 @@
 // One message of the new release, and the rules for approving its translation.
+import json { Json }
 import unicode
 import ./placeholders
 import ./words
 
 // A translation, and the source wording that it was made for, if that's known.
 pub data Translation { source: Text?, text: Text }
+
+pub Translation is Json
 
 // Why a text can't be approved.
 pub type Refusal = blank | mismatch(placeholders.Mismatch)

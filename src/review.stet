@@ -13,6 +13,7 @@ pub type Review {
   pub readonly messages: List<Message>,
   pub readonly retired: Histories,  // for the messages that this release doesn't have
   undo_stack: List<Undo> = [],
+  pub readonly revision: Int = 0,  // how many times it has changed
 }
 
 // `existing` has translations of `old_sources`, and `saved` is what earlier sessions left.
@@ -84,13 +85,16 @@ pub fn Review.defer(edit self, position: Size) {
 }
 
 fn Review.remember(edit self, position: Size, take before: Message) {
-  if @messages[position] != before { @undo_stack.push(Undo { position, before }) }
+  if @messages[position] == before { return }
+  @undo_stack.push(Undo { position, before })
+  @revision += 1
 }
 
 // Takes back the latest decision, and returns the position of its message.
 pub fn Review.undo(edit self) -> Size? {
   Undo { position, before } = try @undo_stack.pop()
   @messages[position] = before
+  @revision += 1
   position
 }
 
@@ -102,6 +106,23 @@ pub fn Review.words_waiting(self) -> Int {
     == @messages.sum(message => if message.status is :approved { 0 } else { message.word_count })
 
   @messages.sum(message => if message.is_waiting() { Int(message.word_count) } else { 0 })
+}
+
+pub fn Review.describe_waiting(self) -> Text {
+  words = @words_waiting().with_noun("word", "words")
+  "{words} waiting in {@messages_waiting().with_noun("message", "messages")}."
+}
+
+// Returns the translations that she has approved in this session, by their messages' ids.
+pub fn Review.new_approvals(self) -> Map<Text, Translation> {
+  var approvals = Map<Text, Translation>()
+  for undo in @undo_stack {
+    message = @messages[undo.position]
+    if message.is_waiting() { continue }
+    approvals[message.id] = message.history[message.history.size - 1]
+  }
+
+  approvals
 }
 
 pub fn Review.to_saved(self) -> Saved {

@@ -38,7 +38,7 @@ pub fn show(edit app: App) {
     if app.draft is none { decision_keys(edit app) } else { editor(edit app) }
   }
 
-  if app.draft is none and ui.is_pressed(:char('q'), help: "quit") { ui.quit() }
+  if app.save_problem is some(problem) { notice_line(:problem(problem)) }
   if app.notice is some(notice) { notice_line(notice) } else { ui.label("") }
   ui.key_help()
 }

@@ -83,7 +83,7 @@ test "an edit is approved only once its placeholders match" {
     .contains(`Not approved. Missing: {user}.`)
   expect desk.press("\t{down} \{user}").contains("The placeholders match.")
   expect desk.press("\r").contains("colour (stale)")
-  expect desk.approved("greeting") == `Quel kiosque, dude {user}` and not desk.session.has_quit()
+  expect desk.approved("greeting") == `Quel kiosque, dude {user}`
 }
 
 test "Esc discards an edit" {

@@ -1,4 +1,4 @@
-// Types into the built program, PROGRAM, on a terminal of its own, and checks what it draws.
+// Types into the built program, PROGRAM, on a terminal of its own, and checks what it saves.
 import exec
 import io
 import net
@@ -28,14 +28,17 @@ fn main() {
     input_permit: exec.any_input(),
   }
 
-  started = exec.start("{program} old.json new.json fr.json", options)
+  started = exec.start("{program} old.json new.json fr.json out.json", options)
   :started(child) = started else panic("it didn't start")
   terminal = Exec.stream(child, :input) else panic("it has no terminal")
   var screen = tui.Pane.new(80, 24, 0)
   wait_for(terminal, edit screen, "5 words waiting")
+  terminal.add("1\r".bytes)
+  wait_for(terminal, edit screen, "Nothing is waiting")
   terminal.add("q".bytes)
 
   // Read to the end, since it can't end while the terminal's buffer is full.
   while tasks.limit_waits(30s, () => terminal.next()) is not none {}
   if not exec.wait_for_end(child) is :exited(0) { panic("it didn't end cleanly") }
+  if not io.read_text("out.json").contains("dans 30 jours") { panic("it didn't save the approval") }
 }

@@ -1,0 +1,76 @@
+// Keeps the translation file up to date with her decisions.
+import io
+import extra/term_ui as ui
+import ./app { App }
+import ./review { Review }
+
+const autosave_interval = 1s
+
+// How long to wait for another session that's saving the same file.
+const max_wait = 5s
+
+pub type SaveFile {
+  path: Path,
+  // What the file may hold, if nobody else has changed it. A save that fails may still have
+  // replaced it, and then there are two possibilities.
+  own_contents: List<List<u8>>,
+  revision: Int = 0,  // that of the review, at the last save
+}
+
+// `contents` is what was read from the file, or none if it's missing.
+pub fn SaveFile.new(take path: Path, take contents: List<u8>?) -> SaveFile {
+  SaveFile { path, own_contents: if take contents is some(bytes) { [bytes] } else { [] } }
+}
+
+pub fn SaveFile.is_behind(self, review: Review) -> Bool { @revision != review.revision }
+
+// Fails with `changed` instead of overwriting what someone else has written.
+pub fn SaveFile.save(edit self, review: Review) {
+  contents = review.to_saved().encode().into_bytes()
+  var own = replace(edit @own_contents, [])
+  io.update(@path, wait: max_wait, f: found => {
+    if found is some(bytes) {
+      if not own.any(known => known == bytes) { fail io.error(@path, :changed) }
+      own.retain(known => known == bytes)
+    }
+
+    own.push_unique(contents)
+    contents
+  }) catch e {
+    @own_contents = own
+    fail e
+  }
+
+  @own_contents = [contents]
+  @revision = review.revision
+}
+
+// The part of the view that saves, by itself and at a key.
+pub fn handle_events(edit app: App, edit file: SaveFile) {
+  if file.is_behind(app.review) and ui.every("autosave", autosave_interval) {
+    _ = try_save(edit app, edit file)
+  }
+
+  if app.draft is not none { return }
+  if ui.is_pressed(:char('s'), help: "save") and try_save(edit app, edit file) {
+    app.notice = :done(summary(app.review, file))
+  }
+
+  if ui.is_pressed(:char('q'), help: "quit") {
+    if not file.is_behind(app.review) or try_save(edit app, edit file) { ui.quit() }
+  }
+}
+
+fn try_save(edit app: App, edit file: SaveFile) -> Bool {
+  file.save(app.review) catch e {
+    app.save_problem = "Not saved: {e}. Ctrl-C leaves, and prints what you approved."
+    return false
+  }
+
+  app.save_problem = none
+  true
+}
+
+pub fn summary(review: Review, file: SaveFile) -> Text {
+  "Saved {file.path.display()}. {review.describe_waiting()}"
+}
