@@ -8,6 +8,12 @@ pub fn parse(contents: [u8]) -> Catalog {
   json.decode_strict<Catalog>(contents.strip_prefix("\u{feff}") else contents)
 }
 
+pub fn encode(catalog: Catalog) -> Text { json.pretty(json.encode(catalog)) + "\n" }
+
+test "a catalog reads back as it was written" (catalog: Catalog) {
+  expect parse(encode(catalog)) == catalog
+}
+
 test "a catalog keeps its order" {
   expect parse(`{"b": "1", "a": "2"}`).keys() == ["b", "a"]
   expect parse("\u{feff}\{}").is_empty()

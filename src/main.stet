@@ -1,4 +1,4 @@
-// restale OLD NEW EXISTING OUT
+// restale OLD NEW EXISTING OUT [--export FILE]
 //
 // Takes a translator through the messages whose source wording has changed.
 import cli
@@ -20,6 +20,7 @@ data Options {
   new_sources: cli.File,  // the source text of the new release
   existing: cli.File,     // the translations of OLD
   out: cli.File,          // where to save the review, and to resume it from
+  export: cli.File?,      // write just the approved translations to FILE, instead of reviewing
 }
 
 Options is cli.Cli {
@@ -86,12 +87,36 @@ fn finish(review: Review, edit file: SaveFile) {
   Console.print(saving.summary(review, file))
 }
 
+fn export(review: Review, target: cli.File, options: Options) {
+  approved = review.approved_catalog()
+  {
+    for input in [options.old_sources, options.new_sources, options.existing, options.out] {
+      if io.is_same_file(target.path(), input.path()) {
+        fail Failure { message: "the export would overwrite {input}" }
+      }
+    }
+
+    io.save(target.path(), catalog.encode(approved))
+  } catch io.Error(e) {
+    fail Failure { message: "can't export: {e}" }
+  }
+
+  count = approved.size.with_noun("translation", "translations")
+  Console.print("Exported {count}. {review.describe_waiting()}")
+}
+
 fn run(options: Options) -> u8 {
   old_sources = load_catalog(options.old_sources)
   new_sources = load_catalog(options.new_sources)
   existing = load_catalog(options.existing)
   var (earlier, file) = load_saved(options.out)
-  var app = App.new(Review.new(old_sources, new_sources, existing, earlier))
+  review = Review.new(old_sources, new_sources, existing, earlier)
+  if options.export is some(target) {
+    export(review, target, options)
+    return 0
+  }
+
+  var app = App.new(review)
   ending = run_on_screen(edit app, edit file)
   finish(app.review, edit file)
   match ending {

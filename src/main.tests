@@ -155,3 +155,39 @@ test "it says so if there's no terminal" with scenarios {
     expect result.exit_code == 1 and result.stderr.contains("can't use the terminal")
   })
 }
+
+fn exported() -> Catalog {
+  catalog.parse(read_file("fr.new.json") else panic("it wasn't exported"))
+}
+
+test "an export has only what's approved for the wording that the new source has now"
+    with scenarios {
+  with_sample_files(() => {
+    process = start("14 words waiting")
+    press(process, "1\rdk", "5 words waiting")
+    quit(process)
+    expect run_command("{arguments} --export fr.new.json")
+      == CommandResult { stdout: "Exported 3 translations. 5 words waiting in 2 messages.\n" }
+    expect exported().keys() == ["save", "trial", "colour"]
+    expect exported()["trial"] == "Votre essai se termine dans 30 jours."
+
+    write_file("new.json", samples.new_json.replace("30 days", "31 days"))
+    expect run_command("{arguments} --export fr.new.json").exit_code == 0
+    expect exported().keys() == ["save", "colour"]
+  })
+}
+
+test "an export doesn't overwrite a file that was loaded" with scenarios {
+  target = each("old.json", "new.json", "./fr.json", "out.json")
+  with_sample_files(() => {
+    write_file("out.json", Saved.empty().encode())
+    before = read_file(target)
+    result = run_command("{arguments} --export {target}")
+    expect result.exit_code == 1 and result.stderr.contains("would overwrite")
+    expect read_file(target) == before
+  })
+}
+
+test "an export is written whole or not at all" with scenarios {
+  with_sample_files(() => scenarios.check_all_or_nothing("{arguments} --export fr.new.json"))
+}

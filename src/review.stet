@@ -125,6 +125,26 @@ pub fn Review.new_approvals(self) -> Map<Text, Translation> {
   approvals
 }
 
+// Returns the translations that are fit to ship.
+pub fn Review.approved_catalog(self) -> Catalog {
+  // Message's own claim says what being approved guarantees about that last translation.
+  claim every id, text in result {
+    any message in @messages {
+      message.id == id and message.status is :approved and message.history.last()?.text == text
+    }
+  }
+
+  claim every message in @messages { message.is_waiting() or result.has(message.id) }
+
+  var approved = Catalog()
+  for message in @messages {
+    if message.is_waiting() { continue }
+    approved[message.id] = message.history[message.history.size - 1].text
+  }
+
+  approved
+}
+
 pub fn Review.to_saved(self) -> Saved {
   claim result.words_waiting == @words_waiting()
 
