@@ -25,6 +25,7 @@ data Options {
 
 Options is cli.Cli {
   old_sources as "OLD", new_sources as "NEW", existing as "EXISTING", out as "OUT"
+  export as "--export FILE"
 }
 
 // How long the program has to finish after a signal such as SIGTERM.

@@ -52,6 +52,9 @@ fn decision_keys(edit app: App) {
   if ui.is_pressed(:char('e'), help: "edit") { app.start_editing() }
   if ui.is_pressed(:char('d'), help: "defer") { app.defer() }
   if ui.is_pressed(:char('u'), help: "undo") { app.undo() }
+
+  // This only lists the key. `details` takes it, before the queue can.
+  _ = ui.is_pressed(:page_down, help: "scroll")
 }
 
 fn editor(edit app: App) {
