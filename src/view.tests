@@ -139,3 +139,47 @@ test "a suggestion says what's wrong with it, and is checked like any edit" {
   expect desk.press("").contains("The numbers differ")
   expect desk.press("1\r").contains("Not approved.") and desk.approved("a") is none
 }
+
+// This doesn't use the program's own scanner. The sample has just these two placeholders.
+fn has_same_placeholders(source: Str, text: Str) -> Bool {
+  [`{name}`, `{user}`].all(name => source.contains(name) == text.contains(name))
+}
+
+test "no keys approve a message but the one on the screen, or with other placeholders" (
+  choices: List<u8>,
+  columns: u8,
+  rows: u8,
+) {
+  keys = [
+    "k",
+    "e",
+    "1",
+    "2",
+    "d",
+    "u",
+    "\r",
+    "\t",
+    "\x7f",
+    `{user}`,
+    clear_line,
+    escape,
+    down,
+    "\x1b[A",
+    page_down,
+  ]
+  var desk = Desk(french_review())
+  desk.session.resize((columns, rows / 4))
+  for choice in choices.first_items(40) {
+    before = desk.app.review.approved_catalog()
+    shown = desk.app.current().id
+    key = keys[choice % keys.size]
+    _ = desk.press(key)
+    for message in desk.app.review.messages {
+      text = desk.approved(message.id) else continue
+      expect has_same_placeholders(message.source, text) and not text.is_blank()
+      expect before.get(message.id) == text
+        or key == "u"
+        or (message.id == shown and key is "k" | "\r")
+    }
+  }
+}
