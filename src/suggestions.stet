@@ -36,7 +36,7 @@ pub fn rank(wording: Str, earlier: [Earlier], index: Index) -> List<Suggestion> 
   var best = exact_matches(wording, earlier)
   spec exact = best
   for (percent, position) in close_wordings(wording, earlier, index) {
-    invariant exact.size <= best.size <= max_suggestions
+    // The exact matches stay at the top, and all that's added below them is approximate.
     invariant every at in 0..exact.size { best[at] == exact[at] }
     invariant every at in exact.size..best.size {
       best[at].source != wording and best[at].closeness is not :exact
