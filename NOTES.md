@@ -30,7 +30,8 @@
   edited. Each group is in the new source's order, and rows don't move during a session.
 - A deferral lasts until the message is approved. Undo reaches back to the start of the session.
 - Words waiting are all the words of the new wording, not just the changed ones. Numbers count, and
-  so does every arm of a plural. Placeholders and punctuation don't.
+  so does every arm of a plural. Placeholders and punctuation don't. Chinese and Japanese are
+  counted by the character.
 - An exact match has the same wording, byte for byte. An approximate one shares at least half of the
   two wordings' words, in order, ignoring case, and is shown as 99% at most. In a tie, the message's
   own translation comes first. A translation that she went on to correct isn't offered.

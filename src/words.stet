@@ -1,5 +1,5 @@
 // Splits a message into the words that a translator has to translate.
-import extra/ucd/breaks
+import unicode
 import ./placeholders
 
 // A stretch of a message between its placeholders, and the byte at which that starts.
@@ -20,13 +20,63 @@ pub fn prose(message: Str) -> List<Prose> {
 pub fn split(message: Str) -> List<Str> {
   var found = List<Str>()
   for stretch in prose(message) {
-    for word in breaks.words(stretch.text) { found.push(word.text) }
+    var rest = stretch.text
+    while not rest.is_empty() {
+      (_, from_word) = unicode.split_prefix_where(rest, char => not is_word_char(char))
+      size = word_size(from_word)
+      if size > 0 { found.push(from_word[..size]) }
+      rest = from_word[size..]
+    }
   }
 
   found
+}
+
+// Returns the size in bytes of the word that `text` starts with.
+fn word_size(text: Str) -> Size {
+  var size: Size = 0, previous = ""[..]
+  for grapheme in unicode.graphemes(text) {
+    char = first_char(grapheme) else panic("a grapheme isn't empty")
+    if stands_alone(char) {
+      return if size == 0 { grapheme.size } else { size }
+    }
+
+    next = first_char(text[size + grapheme.size..])
+    if not is_word_char(char) and not joins(previous, char, next) { break }
+    size += grapheme.size
+    previous = grapheme
+  }
+
+  size
+}
+
+fn first_char(text: Str) -> Char? { text.bytes.decode_char(0)?.0 }
+
+fn is_word_char(char: Char) -> Bool { unicode.is_letter(char) or unicode.is_digit(char) }
+
+// Chinese and Japanese have no spaces, and translators count them by the character.
+fn stands_alone(char: Char) -> Bool { unicode.script(char) is :han | :hiragana | :katakana }
+
+// Whether `mark` is inside a word, as in "don't" and "1,000.50".
+fn joins(previous: Str, mark: Char, next: Char?) -> Bool {
+  after = next else return false
+  match mark {
+    '\'' | '’' => is_word_char(after)
+    '.' | ',' => after.is_digit() and first_char(previous) is some(before) and before.is_digit()
+    else => false
+  }
 }
 
 expect split("Don't pay 1,000.50 — yet!") == ["Don't", "pay", "1,000.50", "yet"]
 expect split(`Hi {name}, %(n)d left`) == ["Hi", "left"]
 expect split(`{n, plural, one {# new file} other {# files}}`) == ["new", "file", "files"]
 expect split("").is_empty()
+
+expect split("cafe\u{301} 'quoted' end.Next हिन्दी")
+  == ["cafe\u{301}", "quoted", "end", "Next", "हिन्दी"]
+
+expect split("最大5件のPDF") == ["最", "大", "5", "件", "の", "PDF"]
+
+test "any text can be split, and no word is empty" (text: Text) {
+  expect split(text).all(word => not word.is_empty())
+}
