@@ -69,7 +69,8 @@ pub fn Message.approve(edit self, text: Str) {
   claim if fails { identical(self, old self) }
   claim if succeeds { @status is :approved and @history.last()?.text == text }
 
-  // No earlier translation is lost.
+  // It's still the message that she saw, and no earlier translation is lost.
+  claim @id == old @id and @source == old @source
   claim every earlier in old @history { @history.has(earlier) }
 
   if refusal(@source, text) is some(reason) { fail reason }

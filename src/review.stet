@@ -1,6 +1,6 @@
 // All the messages of a release, and the translator's decisions about them.
 import ./catalog { Catalog }
-import ./message { Message, Translation }
+import ./message { Message, Translation, refusal }
 import ./saved { Entry, Saved }
 
 // The translations that each message has had, by its id. The last is the current one.
@@ -65,7 +65,12 @@ fn add_existing(edit history: List<Translation>, take existing: Translation, new
 
 pub fn Review.approve(edit self, position: Size, text: Str) {
   require position < @messages.size
+  claim fails == (refusal((old @messages)[position].source, text) is not none)
   claim if fails { identical(self, old self) }
+  claim if succeeds {
+    @messages[position].status is :approved and @messages[position].history.last()?.text == text
+  }
+
   claim @messages.size == old @messages.size
   claim every other in 0..@messages.size {
     if other != position { @messages[other] == (old @messages)[other] }
