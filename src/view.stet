@@ -39,7 +39,14 @@ pub fn show(edit app: App) {
   }
 
   if app.save_problem is some(problem) { notice_line(:problem(problem)) }
-  if app.notice is some(notice) { notice_line(notice) } else { ui.label("") }
+  if app.notice is some(notice) {
+    notice_line(notice)
+  } else {
+    // `key_help` doesn't list these keys.
+    arrows = if app.draft is none { "Up and Down choose a message. " } else { "" }
+    ui.label("{arrows}Page Up and Page Down scroll the message.", style: muted)
+  }
+
   ui.key_help()
 }
 
@@ -52,9 +59,6 @@ fn decision_keys(edit app: App) {
   if ui.is_pressed(:char('e'), help: "edit") { app.start_editing() }
   if ui.is_pressed(:char('d'), help: "defer") { app.defer() }
   if ui.is_pressed(:char('u'), help: "undo") { app.undo() }
-
-  // This only lists the key. `details` takes it, before the queue can.
-  _ = ui.is_pressed(:page_down, help: "scroll")
 }
 
 fn editor(edit app: App) {

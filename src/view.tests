@@ -53,7 +53,7 @@ test "the arrows move through the queue, which ends with what's approved" {
 test "a message that's taller than the screen scrolls, and the next starts at its top" {
   lines = "line\\n".repeat(30)
   var desk = Desk(review_of(`{}`, "\{\"a\": \"{lines}end\", \"b\": \"top\\n{lines}\"}", `{}`))
-  expect not desk.press("").contains("end")
+  expect not desk.press("").contains("end") and desk.press("").contains("Page Down scroll")
   expect desk.press(page_down.repeat(4)).contains("end")
   expect desk.press(down).contains("top")
 }
