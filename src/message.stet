@@ -1,6 +1,5 @@
 // One message of the new release, and the rules for approving its translation.
 import json { Json }
-import unicode
 import ./placeholders
 import ./words
 
@@ -27,23 +26,29 @@ pub type Message {
   pub readonly status: Status,
   pub readonly is_deferred: Bool,
 }
-  // An approval holds only for this very wording, and only with the same placeholders.
-  claim if @status is :approved {
-    @history.last() is some(current)
-      and current.source == @source
-      and placeholders.are_same(@source, current.text)
-  }
+  // An approval holds only for this very wording, and only with the same placeholders. Nor is she
+  // asked again about a translation that meets those conditions.
+  claim (@status is :approved)
+    == (is_current_for(@history, @source)
+      and can_approve(@source, @history[@history.size - 1].text))
+  claim (@status is :approved | :faulty) == is_current_for(@history, @source)
   claim not (@is_deferred and @status is :approved)
   claim @word_count == words.split(@source).size
 
-fn is_blank(text: Str) -> Bool { unicode.trim(text).is_empty() }
+// The last translation in `history` was made for `wording`.
+pub spec fn is_current_for(history: [Translation], wording: Str) -> Bool {
+  history.last() is some(current) and current.source == wording
+}
+
+pub spec fn can_approve(source: Str, text: Str) -> Bool {
+  placeholders.are_same(source, text) and (source.is_blank() or not text.is_blank())
+}
 
 // Returns none if `text` can be approved as the translation of `source`.
 pub fn refusal(source: Str, text: Str) -> Refusal? {
-  claim (result is none)
-    == (placeholders.are_same(source, text) and (is_blank(source) or not is_blank(text)))
+  claim (result is none) == can_approve(source, text)
 
-  if is_blank(text) and not is_blank(source) { return :blank }
+  if text.is_blank() and not source.is_blank() { return :blank }
   :mismatch(try placeholders.compare(source, text))
 }
 
@@ -55,6 +60,7 @@ fn status_of(source: Str, history: [Translation]) -> Status {
 
 pub fn Message.new(id: Str, source: Str, take history: List<Translation>) -> Message {
   claim result.id == id and result.source == source and result.history == history
+  claim not result.is_deferred
 
   status = status_of(source, history)
   word_count = words.split(source).size

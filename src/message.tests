@@ -39,7 +39,7 @@ test "an approval is for the new wording, and the old translation is remembered"
 
 test "a text that's blank or has other placeholders is refused" {
   var message = translated(`Hi {name}`, `Salut {name}`, `Hi {user}`)
-  expect message.approve(each("", " \u{a0}\n")) fails :blank
+  expect message.approve(each("", " \u{a0}\n", "\u{200b}", "\u{feff}")) fails :blank
   expect message.approve(`Salut {name}`) fails :mismatch(_)
   expect message.status is :stale
 }
