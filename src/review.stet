@@ -1,10 +1,8 @@
 // All the messages of a release, and the translator's decisions about them.
 import ./catalog { Catalog }
-import ./message { Message, Translation, refusal }
+import ./histories { Histories, loaded_history, saved_history }
+import ./message { Message, Translation, is_current_for, refusal }
 import ./saved { Entry, Saved }
-
-// The translations that each message has had, by its id. The last is the current one.
-pub type Histories = Map<Text, List<Translation>>
 
 // A message as it was before a decision.
 type Undo { position: Size, before: Message }
@@ -23,44 +21,54 @@ pub fn Review.new(
   existing: Catalog,
   saved: Saved = Saved.empty(),
 ) -> Review {
-  var histories = Histories()
-  for id, entry in saved.messages { histories[id] = entry.translations }
-  for id, text in existing {
-    source = old_sources.get(id)
-
-    // Other tools write an empty text for a message that hasn't been translated.
-    if text.is_empty() and source != "" { continue }
-    add_existing(
-      edit histories.get_or_insert(id, []),
-      Translation { source, text },
-      new_sources.get(id),
-    )
+  // Every message of the release is there, with the wording that it has now.
+  claim result.messages.size == new_sources.size
+  claim every position, entry in new_sources.entry_list() {
+    result.messages[position].id == entry.key and result.messages[position].source == entry.value
   }
 
+  // Each has its own history, and so does each that this release doesn't have.
+  claim every message in result.messages {
+    message.history == loaded_history(old_sources, new_sources, existing, saved, message.id)
+  }
+
+  claim every id: Text {
+    (result.retired.get(id) else [])
+      == if new_sources.has(id) {
+        []
+      } else {
+        loaded_history(old_sources, new_sources, existing, saved, id)
+      }
+  }
+
+  claim every message in result.messages {
+    message.is_deferred
+      == (message.is_waiting() and saved.messages.get(message.id)?.status == :deferred)
+  }
+
+  // A message starts out approved only if the saved file's current translation is for this very
+  // wording, or the wording hasn't changed and the existing file has a text that's new.
+  claim every message in result.messages {
+    if message.status is :approved {
+      known = saved_history(saved, message.id)
+      text = message.history[message.history.size - 1].text
+      (is_current_for(known, message.source) and known[known.size - 1].text == text)
+        or (old_sources.get(message.id) == message.source
+          and existing.get(message.id) == text
+          and known.all(translation => translation.text != text))
+    }
+  }
+
+  var loaded = histories.load(old_sources, new_sources, existing, saved)
   var messages = List<Message>()
   for id, source in new_sources {
-    var message = Message.new(id, source, histories.get(id) else [])
+    var message = Message.new(id, source, loaded.get(id) else [])
     if saved.messages.get(id)?.status == :deferred { message.defer() }
     messages.push(message)
   }
 
-  histories.retain((id, history) => not new_sources.has(id) and not history.is_empty())
-  Review { messages, retired: histories }
-}
-
-fn add_existing(edit history: List<Translation>, take existing: Translation, new_source: Str?) {
-  // The saved file knows better which wording a text was for. Otherwise a translation that she
-  // deferred in one release would pass for approved in the next, whose old source is that wording.
-  if history.any(known => known.text == existing.text) { return }
-
-  // A change to a translation of other wording doesn't displace what she approved for this one.
-  if new_source is some(wording)
-      and existing.source != wording
-      and history.last()?.source == wording {
-    history.insert(history.size - 1, existing)
-  } else {
-    history.push(existing)
-  }
+  loaded.retain((id, history) => not new_sources.has(id) and not history.is_empty())
+  Review { messages, retired: loaded }
 }
 
 pub fn Review.approve(edit self, position: Size, text: Str) {

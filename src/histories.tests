@@ -1,0 +1,197 @@
+// Takes several messages through many releases, beside a model that's written from NOTES.md.
+import ./review { Review }
+
+type Id = a | b | c
+
+table Wording | text: Str      | word_count: Int | has_name: Bool {
+  short       | "Hello"        | 1               | false
+  long        | "Hello there"  | 2               | false
+  named       | `Hello {name}` | 1               | true
+}
+
+type Step =
+  | reword(Id, Wording?)  // The new source changes, and none removes the message.
+  | release(is_exported: Bool)  // The new source becomes the old one.
+  | translate_elsewhere(Id, has_name: Bool)  // The existing file gets a text that's new.
+  | clear_elsewhere(Id)
+  | approve(Id, has_name: Bool)
+  | keep(Id)
+  | defer(Id)
+  | undo
+
+// What the model knows of one id. It keeps the texts apart from their wordings, and in no order.
+data Record {
+  current: Text? = none,
+  made_for: Wording? = none,  // that of the current text
+  texts: Set<Text> = Set(),
+  is_deferred: Bool = false,
+}
+
+fn Record.is_approved_for(self, wording: Wording) -> Bool {
+  @made_for == wording and @current?.contains(`{name}`) == wording.has_name
+}
+
+// The files, the session that's open on them, and the model.
+type World {
+  old_sources: Map<Id, Wording>,
+  new_sources: Map<Id, Wording>,
+  existing: Catalog = Catalog(),
+  review: Review,
+  records: Map<Id, Record>,
+  past: List<Map<Id, Record>> = [],  // for undo
+}
+
+fn catalog_of(sources: Map<Id, Wording>) -> Catalog {
+  var texts = Catalog()
+  for id, wording in sources { texts[id.name] = wording.text }
+  texts
+}
+
+fn World.new() -> World {
+  sources = Map.of(Id.all, id => (id, Wording.short))
+  World {
+    old_sources: sources,
+    new_sources: sources,
+    review: Review.new(catalog_of(sources), catalog_of(sources), Catalog()),
+    records: Map.of(Id.all, id => (id, Record {})),
+  }
+}
+
+// Saves the session, and starts another on the files as they are now.
+fn World.restart(edit self) {
+  file = saved.decode(@review.to_saved().encode())
+  @review = Review.new(catalog_of(@old_sources), catalog_of(@new_sources), @existing, file)
+  @past.clear()
+  for id in Id.all {
+    edit record = @records[id]
+    (before, now) = (@old_sources.get(id), @new_sources.get(id))
+    if @existing.get(id.name) is some(text) and text != "" and not record.texts.has(text) {
+      record.texts.add(text)
+      if now is none or record.made_for != now or before == now {
+        record.current = text
+        record.made_for = before
+      }
+    }
+
+    record.is_deferred =
+      record.is_deferred and now is some(wording) and not record.is_approved_for(wording)
+  }
+}
+
+fn World.position(self, id: Id) -> Size? {
+  @review.messages.find_where(message => message.id == id.name)
+}
+
+fn World.decide(edit self, id: Id, take record: Record) {
+  if record == @records[id] { return }
+  @past.push(@records)
+  @records[id] = record
+}
+
+fn World.approve(edit self, id: Id, text: Str) {
+  position = @position(id) else return
+  wording = @new_sources[id]
+  if text.contains(`{name}`) != wording.has_name {
+    expect @review.approve(position, text) fails :mismatch(_)
+    return
+  }
+
+  @review.approve(position, text)
+  var texts = @records[id].texts
+  texts.add(text)
+  @decide(id, Record { current: text, made_for: wording, texts })
+}
+
+// `number` makes each text that's written differ from all the others.
+fn World.take_step(edit self, step: Step, number: Size) {
+  texts: [Text; 2] = ["{number}", "{number} \{name}"]
+  match step {
+    :reword(id, some(wording)) => @new_sources[id] = wording
+    :reword(id, none) => _ = @new_sources.swap_remove(id)
+    :release(is_exported) => {
+      @old_sources = @new_sources
+      if is_exported { @existing = @review.approved_catalog() }
+    }
+    :translate_elsewhere(id, has_name) => @existing[id.name] = texts[Int(has_name)]
+    :clear_elsewhere(id) => @existing[id.name] = ""
+    :approve(id, has_name) => return @approve(id, texts[Int(has_name)])
+    :keep(id) => return @approve(id, copy @records[id].current else return)
+    :defer(id) => {
+      @review.defer(@position(id) else return)
+      is_deferred = not @records[id].is_approved_for(@new_sources[id])
+      return @decide(id, Record { ..@records[id], is_deferred })
+    }
+    :undo => {
+      expect (@review.undo() is none) == @past.is_empty()
+      @records = @past.pop() else return
+      return
+    }
+  }
+
+  @restart()
+}
+
+fn World.expect_agreement(self) {
+  file = @review.to_saved()
+  var words_waiting = 0, approved = Catalog()
+  for id, record in @records {
+    entry = file.messages.get(id.name)
+    translations = entry?.translations else []
+    expect Set.of(translations.map(translation => translation.text)) == record.texts
+    expect translations.last()?.text == record.current
+    expect translations.last()?.source == record.made_for?.text
+
+    wording = @new_sources.get(id) else {
+      expect entry?.status == if record.texts.is_empty() { none } else { :removed }
+      continue
+    }
+
+    if record.is_approved_for(wording) and record.current is some(text) {
+      expect entry?.status == :approved
+      approved[id.name] = text
+    } else {
+      expect entry?.status == if record.is_deferred { :deferred } else { :waiting }
+      words_waiting += wording.word_count
+    }
+  }
+
+  expect file.words_waiting == words_waiting and @review.approved_catalog() == approved
+}
+
+test "as all three files change, each translation keeps its wording and none is lost" (
+  steps: List<Step>,
+) {
+  var world = World.new()
+  for number, step in steps {
+    world.take_step(step, number)
+    world.expect_agreement()
+  }
+}
+
+// Generated steps seldom do so much to one message.
+test "the same holds for any four steps of one message" {
+  choices: List<Step> = [
+    :reword(:a, :short),
+    :reword(:a, :named),
+    :reword(:a, none),
+    :release(false),
+    :release(true),
+    :translate_elsewhere(:a, each(false, true)),
+    :approve(:a, true),
+    :keep(:a),
+    :defer(:a),
+  ]
+  var world = World.new()
+  world.take_step(:translate_elsewhere(:a, false), 0)
+  try_every_step(world, choices, 4)
+}
+
+fn try_every_step(world: World, choices: [Step], steps_left: Size) {
+  if steps_left == 0 { return }
+  for step in choices {
+    var next = copy world
+    next.take_step(step, steps_left)
+    next.expect_agreement()
+    try_every_step(next, choices, steps_left - 1)
+  }
+}
