@@ -69,6 +69,15 @@ pub fn Message.new(id: Str, source: Str, take history: List<Translation>) -> Mes
 
 pub fn Message.is_waiting(self) -> Bool { @status is not :approved }
 
+// This is the same message as `earlier`, with the same wording. Its history has only been added to,
+// and only with translations of that wording.
+pub spec fn Message.follows(self, earlier: Message) -> Bool {
+  @id == earlier.id
+    and @source == earlier.source
+    and earlier.history.is_prefix_of(@history)
+    and every at in earlier.history.size..@history.size { @history[at].source == @source }
+}
+
 // Makes `text` the translation of the present wording.
 pub fn Message.approve(edit self, text: Str) {
   claim fails == (refusal(@source, text) is not none)
@@ -76,7 +85,7 @@ pub fn Message.approve(edit self, text: Str) {
   claim if succeeds { @status is :approved and @history.last()?.text == text }
 
   // It's still the message that she saw, and no earlier translation is lost.
-  claim @id == old @id and @source == old @source
+  claim @follows(old self)
   claim every earlier in old @history { @history.has(earlier) }
 
   if refusal(@source, text) is some(reason) { fail reason }

@@ -11,8 +11,27 @@ pub type Review {
   pub readonly messages: List<Message>,
   pub readonly retired: Histories,  // for the messages that this release doesn't have
   undo_stack: List<Undo> = [],
-  pub readonly revision: Int = 0,  // how many times it has changed
+  pub readonly revision: Int = 0,                 // how many times it has changed
+  pub readonly loaded: ProofOnly<List<Message>>,  // as the session began
 }
+  // Each id has one history, so that saving can't replace one with another.
+  claim @messages.all_distinct(message => message.id)
+  claim every message in @messages { not @retired.has(message.id) }
+
+  // No decision or undo changes a wording, or drops or alters a translation that was loaded.
+  claim @messages.size == @loaded.size
+  claim every position, message in @messages { message.follows(@loaded[position]) }
+  claim every undo in @undo_stack {
+    undo.position < @loaded.size and undo.before.follows(@loaded[undo.position])
+  }
+  claim every method {
+    identical(@loaded, old @loaded) and identical(@retired, old @retired)
+  }
+
+  // Saving goes by the revision, so it mustn't miss a change.
+  claim every method {
+    @revision > old @revision or (@revision == old @revision and @messages == old @messages)
+  }
 
 // `existing` has translations of `old_sources`, and `saved` is what earlier sessions left.
 pub fn Review.new(
@@ -21,6 +40,8 @@ pub fn Review.new(
   existing: Catalog,
   saved: Saved = Saved.empty(),
 ) -> Review {
+  claim result.loaded == result.messages and result.revision == 0 and result.undo_stack.is_empty()
+
   // Every message of the release is there, with the wording that it has now.
   claim result.messages.size == new_sources.size
   claim every position, entry in new_sources.entry_list() {
@@ -59,16 +80,16 @@ pub fn Review.new(
     }
   }
 
-  var loaded = histories.load(old_sources, new_sources, existing, saved)
+  var by_id = histories.load(old_sources, new_sources, existing, saved)
   var messages = List<Message>()
   for id, source in new_sources {
-    var message = Message.new(id, source, loaded.get(id) else [])
+    var message = Message.new(id, source, by_id.get(id) else [])
     if saved.messages.get(id)?.status == :deferred { message.defer() }
     messages.push(message)
   }
 
-  loaded.retain((id, history) => not new_sources.has(id) and not history.is_empty())
-  Review { messages, retired: loaded }
+  by_id.retain((id, history) => not new_sources.has(id) and not history.is_empty())
+  Review { loaded: proof_only(messages), messages, retired: by_id }
 }
 
 pub fn Review.approve(edit self, position: Size, text: Str) {
@@ -79,32 +100,58 @@ pub fn Review.approve(edit self, position: Size, text: Str) {
     @messages[position].status is :approved and @messages[position].history.last()?.text == text
   }
 
-  claim @messages.size == old @messages.size
-  claim every other in 0..@messages.size {
-    if other != position { @messages[other] == (old @messages)[other] }
-  }
+  claim @messages[position].follows((old @messages)[position])
+  claim @is_one_decision_after(old self, position)
 
-  before = @messages[position]
-  @messages[position].approve(text)
-  @remember(position, before)
+  var message = @messages[position]
+  message.approve(text)
+  @decide(position, message)
 }
 
+// Deferring approves nothing, and changes no translation.
 pub fn Review.defer(edit self, position: Size) {
   require position < @messages.size
+  spec before = (old @messages)[position]
+  claim @messages[position].is_deferred == before.is_waiting()
+  claim @messages[position].status == before.status
+    and @messages[position].history == before.history
+  claim @is_one_decision_after(old self, position)
 
-  before = @messages[position]
-  @messages[position].defer()
-  @remember(position, before)
+  var message = @messages[position]
+  message.defer()
+  @decide(position, message)
 }
 
-fn Review.remember(edit self, position: Size, take before: Message) {
-  if @messages[position] == before { return }
-  @undo_stack.push(Undo { position, before })
+// Only the message at `position` differs from `earlier`. If it does, that's the next thing to undo.
+pub spec fn Review.is_one_decision_after(self, earlier: Review, position: Size) -> Bool {
+  position < @messages.size
+    and position < earlier.messages.size
+    and @messages == earlier.messages.with_item_at(position, @messages[position])
+    and if @messages[position] == earlier.messages[position] {
+      @undo_stack == earlier.undo_stack
+    } else {
+      @undo_stack == earlier.undo_stack + [Undo { position, before: earlier.messages[position] }]
+    }
+}
+
+fn Review.decide(edit self, position: Size, take message: Message) {
+  proved require position < @messages.size and message.follows(@messages[position])
+
+  if @messages[position] == message { return }
+  @undo_stack.push(Undo { position, before: replace(edit @messages[position], message) })
   @revision += 1
 }
 
 // Takes back the latest decision, and returns the position of its message.
 pub fn Review.undo(edit self) -> Size? {
+  claim if (old @undo_stack).last() is some(latest) {
+    result == latest.position
+      and @messages == (old @messages).with_item_at(latest.position, latest.before)
+      and @undo_stack + [latest] == old @undo_stack
+  } else {
+    result is none and identical(self, old self)
+  }
+
   Undo { position, before } = try @undo_stack.pop()
   @messages[position] = before
   @revision += 1
@@ -160,6 +207,16 @@ pub fn Review.approved_catalog(self) -> Catalog {
 
 pub fn Review.to_saved(self) -> Saved {
   claim result.words_waiting == @words_waiting()
+
+  // The file has each id's whole history, and nothing else.
+  claim every message in @messages { result.messages.get(message.id) == Entry.of(message) }
+  claim every id, translations in @retired {
+    result.messages.get(id) == Entry { status: :removed, translations }
+  }
+
+  claim every id, _ in result.messages {
+    @retired.has(id) or @messages.any(message => message.id == id)
+  }
 
   var entries = Map.of(@messages, message => (message.id, Entry.of(message)))
   for id, translations in @retired { entries[id] = Entry { status: :removed, translations } }

@@ -17,6 +17,7 @@ pub fn Saved.empty() -> Saved { Saved { words_waiting: 0, messages: Map() } }
 
 pub fn Entry.of(message: Message) -> Entry {
   claim (result.status is :approved) == (message.status is :approved)
+  claim (result.status is :deferred) == message.is_deferred and result.status is not :removed
   claim result.translations == message.history
 
   status: Progress = if message.is_deferred {
