@@ -10,6 +10,8 @@ pub fn parse(contents: [u8]) -> Catalog {
 
 pub fn encode(catalog: Catalog) -> Text { json.pretty(json.encode(catalog)) + "\n" }
 
+pub proof fn reads_back(catalog: Catalog) { claim json.decode<Catalog>(encode(catalog)) == catalog }
+
 test "a catalog reads back as it was written" (catalog: Catalog) {
   expect parse(encode(catalog)) == catalog
 }

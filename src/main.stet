@@ -28,6 +28,9 @@ Options is cli.Cli {
   export as "--export FILE"
 }
 
+// The saved review and the export are all that's ever written.
+claim never uses files except [files.read, SaveFile.save, export]
+
 // How long the program has to finish after a signal such as SIGTERM.
 const time_to_stop = 5s
 
@@ -74,6 +77,8 @@ fn run_on_screen(edit app: App, edit file: SaveFile) -> ui.Ending {
 
 // Saves her decisions however the screen ended.
 fn finish(review: Review, edit file: SaveFile) {
+  claim if succeeds { review.revision == 0 or not file.is_behind(review) }
+
   if review.revision == 0 {
     return Console.print("No changes. {review.describe_waiting()}")
   }
@@ -89,6 +94,16 @@ fn finish(review: Review, edit file: SaveFile) {
 }
 
 fn export(review: Review, target: cli.File, options: Options) {
+  // It writes the approved translations, and not over a file that was loaded.
+  claim never uses files except [files.read, io.save]
+  claim before io.save(path, contents, _) {
+    contents == catalog.encode(review.approved_catalog())
+      and io.is_same_file(path, options.old_sources.path()) returned false
+      and io.is_same_file(path, options.new_sources.path()) returned false
+      and io.is_same_file(path, options.existing.path()) returned false
+      and io.is_same_file(path, options.out.path()) returned false
+  }
+
   approved = review.approved_catalog()
   {
     for input in [options.old_sources, options.new_sources, options.existing, options.out] {

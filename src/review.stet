@@ -48,6 +48,8 @@ pub fn Review.new(
     result.messages[position].id == entry.key and result.messages[position].source == entry.value
   }
 
+  claim every id, _ in new_sources { result.messages.any(message => message.id == id) }
+
   // Each has its own history, and so does each that this release doesn't have.
   claim every message in result.messages {
     message.history == loaded_history(old_sources, new_sources, existing, saved, message.id)
@@ -221,4 +223,44 @@ pub fn Review.to_saved(self) -> Saved {
   var entries = Map.of(@messages, message => (message.id, Entry.of(message)))
   for id, translations in @retired { entries[id] = Entry { status: :removed, translations } }
   Saved { words_waiting: @words_waiting(), messages: entries }
+}
+
+// What the next session makes of a saved review, whatever the three catalogs hold by then.
+pub proof fn across_sessions(
+  review: Review,
+  old_sources: Catalog,
+  new_sources: Catalog,
+  existing: Catalog,
+) {
+  // No translation is lost, even that of a message that comes or goes.
+  claim if review.to_saved() returns file
+      and Review.new(old_sources, new_sources, existing, file) returns next {
+    (every message in review.messages { next.has_all(message.id, message.history) })
+      and (every id, history in review.retired { next.has_all(id, history) })
+  }
+
+  // An approval stands if the wording is the same, and she's asked again if it isn't. The one
+  // exception is a text that the message has never had, which the existing file gives for wording
+  // that hasn't changed.
+  claim if review.to_saved() returns file
+      and Review.new(old_sources, new_sources, existing, file) returns next {
+    every before in review.messages {
+      every after in next.messages {
+        if after.id == before.id and before.status is :approved {
+          ((after.status is :approved) == (after.source == before.source)
+              and (after.is_waiting() or after.history.last() == before.history.last()))
+            or (existing.get(after.id) is some(text)
+              and old_sources.get(after.id) == after.source
+              and before.history.all(known => known.text != text))
+        }
+      }
+    }
+  }
+}
+
+spec fn Review.has_all(self, id: Str, translations: [Translation]) -> Bool {
+  every translation in translations {
+    (@retired.get(id) else []).has(translation)
+      or @messages.any(message => message.id == id and message.history.has(translation))
+  }
 }

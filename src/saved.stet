@@ -34,3 +34,5 @@ pub fn Entry.of(message: Message) -> Entry {
 pub fn Saved.encode(self) -> Text { json.pretty(json.encode(self)) + "\n" }
 
 pub fn decode(contents: [u8]) -> Saved { json.decode_saved<Saved>(contents) }
+
+pub proof fn reads_back(saved: Saved) { claim decode(saved.encode()) == saved }

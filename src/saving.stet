@@ -26,6 +26,11 @@ pub fn SaveFile.is_behind(self, review: Review) -> Bool { @revision != review.re
 
 // Fails with `changed` instead of overwriting what someone else has written.
 pub fn SaveFile.save(edit self, review: Review) {
+  // A save that fails leaves the file behind, so that it's tried again.
+  claim if succeeds { not @is_behind(review) and io.update returned _ }
+  claim if fails { @revision == old @revision }
+  claim before io.update(path, _, _, _) { path == old @path }
+
   contents = review.to_saved().encode().into_bytes()
   var own = replace(edit @own_contents, [])
   io.update(@path, wait: max_wait, f: found => {
