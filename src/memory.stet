@@ -1,8 +1,8 @@
 // The translation memory: finds the earlier translations in a review that could be borrowed.
-import ./message { Translation }
+import ./message { Translation, is_current_for }
 import ./review { Review }
 import ./similarity { Index }
-import ./suggestions { Earlier, Suggestion }
+import ./suggestions { Earlier, Suggestion, has_exact_first, offers_exact }
 
 pub type Memory { index: Index }
 
@@ -24,8 +24,71 @@ fn add_wordings(edit index: Index, history: [Translation]) {
   }
 }
 
+// The translation at `at` isn't blank, and she didn't go on to correct it.
+spec fn is_standing(history: [Translation], at: Int) -> Bool {
+  0 <= at < history.size
+    and not history[at].text.is_blank()
+    and every later in at + 1..history.size { history[later].source != history[at].source }
+}
+
+// `found` offers the translation of `wording` that stands in `history`, if there is one.
+spec fn covers_exact(found: [Suggestion], wording: Str, history: [Translation]) -> Bool {
+  every at, translation in history {
+    if translation.source == wording and is_standing(history, at) {
+      offers_exact(found, wording, translation.text)
+    }
+  }
+}
+
+// The message with this id has a standing translation of `source`, and it's `text`.
+spec fn is_hers(review: Review, id: Str, source: Str, text: Str) -> Bool {
+  (any message in review.messages {
+    message.id == id and stands_in(message.history, source, text)
+  }) or (review.retired.get(id) is some(history) and stands_in(history, source, text))
+}
+
+spec fn stands_in(history: [Translation], source: Str, text: Str) -> Bool {
+  any at, translation in history {
+    is_standing(history, at) and translation.source == source and translation.text == text
+  }
+}
+
 // `review` is the one that the memory was made for.
 pub fn Memory.suggest(self, review: Review, position: Size) -> List<Suggestion> {
+  require position < review.messages.size
+  spec wording = review.messages[position].source
+  claim has_exact_first(result, wording) and result.size <= suggestions.max_suggestions
+
+  // No exact match is missed, whichever message has it, unless it's this one's current translation.
+  claim every other, message in review.messages {
+    (other == position and is_current_for(message.history, wording))
+      or covers_exact(result, wording, message.history)
+  }
+
+  claim every _, history in review.retired { covers_exact(result, wording, history) }
+
+  // Each suggestion is a translation of hers, shown with the wording that it was really for.
+  claim every found in result {
+    any text: Text {
+      is_hers(review, found.id, found.source, text) and found.is_made_from(text, wording)
+    }
+  }
+
+  earlier = gather(review, position)
+  suggestions.rank(review.messages[position].source, earlier, @index)
+}
+
+// Returns the translations that could be offered for the message at `position`.
+fn gather(review: Review, position: Size) -> List<Earlier> {
+  require position < review.messages.size
+  claim every other, message in review.messages {
+    (other == position and is_current_for(message.history, message.source))
+      or lists_all(result, message.history)
+  }
+
+  claim every _, history in review.retired { lists_all(result, history) }
+  claim are_hers(result, review)
+
   wanted = review.messages[position]
 
   // Its own translations come first, so that they win a tie. But one that it already has for this
@@ -35,16 +98,48 @@ pub fn Memory.suggest(self, review: Review, position: Size) -> List<Suggestion> 
   if wanted.status is :approved | :faulty { earlier.retain(own => own.source != wanted.source) }
 
   for other, message in review.messages {
+    invariant are_hers(earlier, review)
+    invariant is_current_for(wanted.history, wanted.source) or lists_all(earlier, wanted.history)
+    invariant every done in 0..other {
+      done == position or lists_all(earlier, review.messages[done].history)
+    }
+
     if other != position { add_history(edit earlier, message.id, message.history) }
   }
 
-  for id, history in review.retired { add_history(edit earlier, id, history) }
-  suggestions.rank(wanted.source, earlier, @index)
+  spec of_messages = earlier
+  for id, history in review.retired {
+    invariant are_hers(earlier, review)
+    invariant of_messages.is_prefix_of(earlier)
+    invariant every done, its_history in review.retired {
+      _rest.has(done) or lists_all(earlier, its_history)
+    }
+
+    add_history(edit earlier, id, history)
+  }
+
+  earlier
+}
+
+spec fn lists_all(earlier: [Earlier], history: [Translation]) -> Bool {
+  every at, translation in history {
+    if is_standing(history, at) and translation.source is some(source) {
+      earlier.any(listed => listed.source == source and listed.text == translation.text)
+    }
+  }
+}
+
+spec fn are_hers(earlier: [Earlier], review: Review) -> Bool {
+  every listed in earlier { is_hers(review, listed.id, listed.source, listed.text) }
 }
 
 // Adds the newest first, and leaves out any that she went on to correct.
 fn add_history(edit earlier: List<Earlier>, id: Str, history: [Translation]) {
   from id, history
+  claim (old earlier).is_prefix_of(earlier) and lists_all(earlier, history)
+  claim every at in old earlier.size..earlier.size {
+    earlier[at].id == id and stands_in(history, earlier[at].source, earlier[at].text)
+  }
 
   for at, translation in reverse history {
     source = translation.source else continue

@@ -12,24 +12,45 @@ pub type Closeness = exact | approximate(Percent)
 // `text` is what she'd borrow, so it has any numbers that were carried over.
 pub data Suggestion { id: Text, source: Text, text: Text, closeness: Closeness, carry: Carry }
 
+// A match is called exact if, and only if, it's for the very same wording, and no exact match is
+// below an approximate one.
+pub spec fn has_exact_first(suggestions: [Suggestion], wording: Str) -> Bool {
+  (every found in suggestions { (found.closeness is :exact) == (found.source == wording) })
+    and every lower in 0..suggestions.size {
+      every upper in 0..lower {
+        if suggestions[lower].source == wording { suggestions[upper].source == wording }
+      }
+    }
+}
+
+// `text` is offered as an exact match, unless the list is full of other exact matches.
+pub spec fn offers_exact(suggestions: [Suggestion], wording: Str, text: Str) -> Bool {
+  suggestions.any(found => found.source == wording and found.text == text)
+    or (suggestions.size == max_suggestions and suggestions.all(found => found.source == wording))
+}
+
+// Its text is `original`, unless it's an approximate match whose numbers were carried over.
+pub spec fn Suggestion.is_made_from(self, original: Str, wording: Str) -> Bool {
+  if @carry is :carried(changed, _) {
+    @source != wording and @text == changed and @carry == numbers.carry(@source, wording, original)
+  } else {
+    @text == original
+  }
+}
+
 // Returns the best suggestions for `wording`, each with a different text. Those that are equally
 // close stay in the order of `earlier`.
 pub fn rank(wording: Str, earlier: [Earlier], index: Index) -> List<Suggestion> {
-  // A match is called exact if, and only if, it's for the very same wording.
-  claim every found in result { (found.closeness is :exact) == (found.source == wording) }
-
-  // No exact match is below an approximate one.
-  claim every lower in 0..result.size {
-    every upper in 0..lower {
-      if result[lower].source == wording { result[upper].source == wording }
-    }
+  claim has_exact_first(result, wording) and result.size <= max_suggestions
+  claim every wanted in earlier {
+    if wanted.source == wording { offers_exact(result, wording, wanted.text) }
   }
 
-  // Nor is one left out, unless the list is full of other exact matches.
-  claim every wanted in earlier {
-    if wanted.source == wording {
-      result.any(found => found.source == wording and found.text == wanted.text)
-        or (result.size == max_suggestions and result.all(found => found.source == wording))
+  claim every found in result {
+    any origin in earlier {
+      found.id == origin.id
+        and found.source == origin.source
+        and found.is_made_from(origin.text, wording)
     }
   }
 
@@ -54,6 +75,14 @@ pub fn rank(wording: Str, earlier: [Earlier], index: Index) -> List<Suggestion> 
 fn exact_matches(wording: Str, earlier: [Earlier]) -> List<Suggestion> {
   claim result.size <= max_suggestions
   claim every found in result { found.source == wording and found.closeness is :exact }
+  claim every found in result {
+    any origin in earlier {
+      found.id == origin.id
+        and found.source == origin.source
+        and found.is_made_from(origin.text, wording)
+    }
+  }
+
   claim result.size == max_suggestions or every wanted in earlier {
     if wanted.source == wording { result.any(found => found.text == wanted.text) }
   }
