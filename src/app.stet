@@ -19,8 +19,38 @@ pub type App {
   pub notice: Notice? = none,
   pub save_problem: Text? = none,  // It stays on the screen until a save succeeds.
 }
+  // The suggestions on the screen are never those of another message, or from before a decision.
+  claim every method {
+    if are_fresh(old @suggestions, old @memory, old @review, (old @queue).get(old @selected)) {
+      are_fresh(@suggestions, @memory, @review, @queue.get(@selected))
+    }
+  }
+
+  // Apart from an undo, only the message on the screen ever changes.
+  claim every method except [undo] {
+    @review.messages.size == (old @review).messages.size
+      and every position, message in @review.messages {
+        (old @queue).get(old @selected) == position or message == (old @review).messages[position]
+      }
+  }
+
+spec fn are_fresh(shown: [Suggestion], memory: Memory, review: Review, selected: Size?) -> Bool {
+  if selected is some(position) {
+    position < review.messages.size and shown == memory.suggest(review, position)
+  }
+}
+
+spec fn App.has_fresh_suggestions(self) -> Bool {
+  are_fresh(@suggestions, @memory, @review, @queue.get(@selected))
+}
 
 pub fn App.new(take review: Review) -> App {
+  claim identical(result.review, review) and result.has_fresh_suggestions()
+
+  // The queue lists every message once.
+  claim result.queue.size == review.messages.size
+  claim every position in 0..review.messages.size { result.queue.has(position) }
+
   var queue: List<Size> = List.filled_by(review.messages.size, position => position)
   queue.sort_by_int(position => urgency(review.messages[position]))
   var app = App { memory: Memory.new(review), review, queue }
@@ -47,7 +77,13 @@ pub fn App.select(edit self, row: Size) {
 }
 
 fn App.go_to(edit self, row: Size) {
+  claim @has_fresh_suggestions()
+
+  // A draft is never taken along to another message.
+  claim @selected == row and @draft is none
+
   @selected = row
+  @draft = none
   @suggestions = @memory.suggest(@review, @queue[row])
   @notice = none
 }
@@ -88,7 +124,6 @@ fn App.approve(edit self, text: Str) {
     return
   }
 
-  @draft = none
   @move_on("Approved")
 }
 
@@ -115,6 +150,8 @@ pub fn App.defer(edit self) {
 
 // Reports a decision, and selects the next of the most urgent messages, going round at the end.
 fn App.move_on(edit self, verb: Str) {
+  claim @has_fresh_suggestions() and identical(@review, old @review)
+
   report = "{verb} {@current().id}."
   rows = List.filled_by(@queue.size, step => (@selected + 1 + step) % @queue.size)
   waiting = rows.filter(row => @message_at(row).is_waiting())
