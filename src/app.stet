@@ -19,6 +19,8 @@ pub type App {
   pub notice: Notice? = none,
   pub save_problem: Text? = none,  // It stays on the screen until a save succeeds.
 }
+  claim @memory.is_for(@review)
+
   // The suggestions on the screen are never those of another message, or from before a decision.
   claim every method {
     if are_fresh(old @suggestions, old @memory, old @review, (old @queue).get(old @selected)) {
@@ -36,7 +38,9 @@ pub type App {
 
 spec fn are_fresh(shown: [Suggestion], memory: Memory, review: Review, selected: Size?) -> Bool {
   if selected is some(position) {
-    position < review.messages.size and shown == memory.suggest(review, position)
+    position < review.messages.size
+      and memory.is_for(review)
+      and shown == memory.suggest(review, position)
   }
 }
 

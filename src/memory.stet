@@ -6,8 +6,23 @@ import ./suggestions { Earlier, Suggestion, has_exact_first, offers_exact }
 
 pub type Memory { index: Index }
 
+// Every wording that the review was loaded with is indexed. A decision never brings another.
+pub spec fn Memory.is_for(self, review: Review) -> Bool {
+  (every message in review.loaded {
+    @index.has(message.source) and has_wordings(@index, message.history)
+  }) and every _, history in review.retired { has_wordings(@index, history) }
+}
+
+spec fn has_wordings(index: Index, history: [Translation]) -> Bool {
+  every translation in history {
+    if translation.source is some(source) { index.has(source) }
+  }
+}
+
 // The new wordings are indexed too, so that what she approves later can be found at once.
 pub fn Memory.new(review: Review) -> Memory {
+  claim result.is_for(review)
+
   var index = Index.new()
   for message in review.messages {
     index.add(message.source)
@@ -19,6 +34,11 @@ pub fn Memory.new(review: Review) -> Memory {
 }
 
 fn add_wordings(edit index: Index, history: [Translation]) {
+  claim has_wordings(index, history)
+  claim every wording: Text {
+    if (old index).has(wording) { index.has(wording) }
+  }
+
   for translation in history {
     if translation.source is some(source) { index.add(source) }
   }
@@ -53,9 +73,9 @@ spec fn stands_in(history: [Translation], source: Str, text: Str) -> Bool {
   }
 }
 
-// `review` is the one that the memory was made for.
 pub fn Memory.suggest(self, review: Review, position: Size) -> List<Suggestion> {
   require position < review.messages.size
+  proved require @is_for(review)
   spec wording = review.messages[position].source
   claim has_exact_first(result, wording) and result.size <= suggestions.max_suggestions
 

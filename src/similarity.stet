@@ -14,7 +14,11 @@ pub type Index { word_ids: Map<Text, Size> = Map(), wordings: Map<Text, List<Siz
 
 pub fn Index.new() -> Index { Index {} }
 
+pub spec fn Index.has(self, wording: Str) -> Bool { @wordings.has(wording) }
+
 pub fn Index.add(edit self, wording: Str) {
+  claim every other: Text { @has(other) == (other == wording or (old self).has(other)) }
+
   if @wordings.has(wording) { return }
   var ids = List<Size>()
   for word in words.split(wording) {
@@ -26,20 +30,26 @@ pub fn Index.add(edit self, wording: Str) {
 }
 
 // A wording that others are compared with.
-pub type Query { index: read Index, words: [Size], distinct_words: Set<Size> }
+pub type Query { pub readonly index: read Index, words: [Size], distinct_words: Set<Size> }
 
 pub fn Index.query(self, wording: Str) -> Query {
+  proved require @has(wording)
+
   ids = @words_of(wording)
   Query { index: self, words: ids, distinct_words: Set.of(ids) }
 }
 
 fn Index.words_of(self, wording: Str) -> [Size] {
+  proved require @has(wording)
+
   @wordings.get(wording) else panic("a wording is added before it's compared")
 }
 
 // Returns the share of both wordings' words that they have in the same order, whatever their case,
 // or none if that's too small.
 pub fn Query.likeness(self, wording: Str) -> Percent? {
+  proved require @index.has(wording)
+
   other = @index.words_of(wording)
   total = @words.size + other.size
   if total == 0 { return none }

@@ -41,6 +41,7 @@ pub spec fn Suggestion.is_made_from(self, original: Str, wording: Str) -> Bool {
 // Returns the best suggestions for `wording`, each with a different text. Those that are equally
 // close stay in the order of `earlier`.
 pub fn rank(wording: Str, earlier: [Earlier], index: Index) -> List<Suggestion> {
+  proved require index.has(wording) and earlier.all(candidate => index.has(candidate.source))
   claim has_exact_first(result, wording) and result.size <= max_suggestions
   claim every wanted in earlier {
     if wanted.source == wording { offers_exact(result, wording, wanted.text) }
@@ -104,6 +105,8 @@ fn offer(edit best: List<Suggestion>, take suggestion: Suggestion) {
 
 // Returns the likeness and position of each wording that's close enough, the closest first.
 fn close_wordings(wording: Str, earlier: [Earlier], index: Index) -> List<(Percent, Size)> {
+  proved require index.has(wording) and earlier.all(candidate => index.has(candidate.source))
+
   query = index.query(wording)
   var close = List<(Percent, Size)>()
   for position, candidate in earlier {
