@@ -65,3 +65,87 @@ test "a placeholder is found whatever prose is around it" (before: Text, after: 
   prose = [before, after].map(text => text.replace(`{`, "").replace("%", ""))
   expect names("{prose[0]}\{name}{prose[1]}") == [`{name}`]
 }
+
+test "a format may have placeholders of its own" {
+  expect names(`{value:{width}.2f}`) == [`{width}`, `{value}`]
+  expect names(`{0,choice,0#none|1#{1}}`) == [`{1}`, `{0}`]
+  expect names(`p {color: %(color)s}`) == ["%(color)s", `{color}`]
+  expect names(`{n, plural, other {{a:{b}} files}} {x}`) == [`{b}`, `{a}`, `{n}`, `{x}`]
+  expect compare(`{value:{width}}`, `{width}`) == Mismatch { missing: [`{value}`], unknown: [] }
+}
+
+test "a choice that isn't closed is refused, even if its arms or its source hide that" {
+  unclosed = Mismatch { missing: [], unknown: [`unclosed {n}`] }
+  expect compare(`{n} files`, `{n, plural, one {{n} plik} other {{n} pliki}`) == unclosed
+  expect compare("Files", `{n, plural, other {pliki`) == unclosed
+}
+
+table Name | text: Str {
+  plain    | "n"
+  capital  | "N"
+  digit    | "0"
+  dotted   | "user.first_name-2"
+  accented | "prénom"
+}
+
+table Prose | text: Str {
+  word      | "files"
+  spaces    | " \n"
+  marks     | "#, (a): $!"
+  percent   | "100%% "
+  not_named | `%s {} {two words} `
+  kanji     | "件"
+}
+
+table Format | text: Str {
+  bare       | ""
+  icu        | ", number, ::percent"
+  python     | ":%Y.2f"
+  conversion | "!r"
+}
+
+type Kind = plural | select | selectordinal
+
+// A message's parts, whose placeholders are known without scanning it.
+type Part =
+  | prose(Prose)
+  | braced(Name, Format, is_doubled: Bool, is_spaced: Bool)
+  | printf(Name, is_number: Bool)
+  | nested_format(Name, List<Part>)
+  | choice(Name, Kind, first: List<Part>, other: List<Part>)
+
+// Returns the text, and adds the placeholders that were written to `written`.
+fn write(parts: [Part], edit written: Set<Text>, is_nested: Bool = false) -> Text {
+  var text = ""
+  for part in parts {
+    (piece, placeholder): (Text, Text?) = match part {
+      // Inside another placeholder, a brace can't be just text.
+      :prose(prose) => (if is_nested and prose is :not_named { "%s " } else { prose.text }, none)
+      :braced(name, format, is_doubled, is_spaced) => {
+        count = if is_doubled { 2 } else { 1 }
+        (opening, closing, gap) = (`{`.repeat(count), `}`.repeat(count), " ".repeat(Int(is_spaced)))
+        ("{opening}{gap}{name.text}{gap}{format.text}{closing}", "{opening}{name.text}{closing}")
+      }
+      :printf(name, false) => ("%({name.text})s", "%({name.text})s")
+      :printf(name, true) => ("%({name.text})+05.2f", "%({name.text})f")
+      :nested_format(name, inner) => {
+        ("\{{name.text}:{write(inner, edit written, true)}}", "\{{name.text}}")
+      }
+      :choice(name, kind, first, other) => {
+        arms = [write(first, edit written, true), write(other, edit written, true)]
+        ("\{{name.text}, {kind.name}, =1 \{{arms[0]}} other\{{arms[1]}} }", "\{{name.text}}")
+      }
+    }
+
+    text.add(piece)
+    if placeholder is some(slot) { written.add(slot) }
+  }
+
+  text
+}
+
+test "the placeholders that are found are just those that were written" (parts: List<Part>) {
+  var written = Set<Text>()
+  text = write(parts, edit written)
+  expect Set.of(names(text)) == written
+}
