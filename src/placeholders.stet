@@ -1,4 +1,5 @@
 // Finds the named placeholders in a message, and compares a translation's with its source's.
+import ./syntax { is_flat, placeholder_at }
 
 // A range of bytes that the application reads, and its user doesn't. `placeholder` is the slot that
 // it stands for, spelled without its format or spaces. Where a placeholder has others inside it, as
@@ -23,9 +24,49 @@ const choice_kinds = ["plural", "select", "selectordinal"]
 // Returns the markup in `text`, in order.
 pub fn find_markup(text: Str) -> List<Markup> { scan(text).markup }
 
+spec fn is_spelled(found: Markup?, spelling: [u8]?) -> Bool {
+  if spelling is some(bytes) {
+    found?.placeholder is some(placeholder) and placeholder.bytes == bytes
+  } else {
+    found is none
+  }
+}
+
+// No other placeholder starts between `from` and the end of the markup, and it ends in neither half
+// of a pair.
+spec fn hides_nothing(text: [u8], markup: Markup, from: Int) -> Bool {
+  markup.start < from < markup.end <= text.size
+    and text[markup.end - 1] != '%'
+    and every at in from..markup.end {
+      text[at] != '{' and not (text[at] == '%' and syntax.byte_is(text, at + 1, '('))
+    }
+}
+
+// `found` has just the placeholders that start before `end`.
+spec fn has_all_before(text: [u8], found: [Markup], end: Int) -> Bool {
+  (every markup in found {
+    markup.start < text.size and is_spelled(markup, placeholder_at(text, markup.start))
+  })
+    and every at in 0..end {
+      placeholder_at(text, at) is none or found.any(markup => markup.start == at)
+    }
+}
+
 fn scan(text: Str) -> Scan {
+  claim if is_flat(text) {
+    result.unclosed.is_empty() and has_all_before(text, result.markup, text.size)
+  }
+
   var found = List<Markup>(), open = List<Open>(), at = 0
   while at < text.size {
+    invariant 0 <= at <= text.size
+    invariant if is_flat(text) { open.is_empty() }
+    invariant if is_flat(text) {
+      not syntax.is_escaped(text, at) and syntax.doubled_at(text, at - 1) is none
+    }
+
+    invariant if is_flat(text) { has_all_before(text, found, at) }
+
     if read_markup(text, at, edit open) is some(markup) {
       at = markup.end
       found.push(markup)
@@ -40,6 +81,25 @@ fn scan(text: Str) -> Scan {
 }
 
 fn read_markup(text: Str, start: Size, edit open: List<Open>) -> Markup? {
+  proved require start < text.size
+  claim if result is some(markup) { start == markup.start < markup.end <= text.size }
+  claim if (old open).is_empty() and not syntax.nests_at(text, start) {
+    open.is_empty()
+      and is_spelled(
+        result,
+        syntax.printf_at(text, start)
+          else syntax.doubled_at(text, start)
+          else syntax.braced_at(text, start),
+      )
+      and if result is some(markup) {
+        hides_nothing(
+          text,
+          markup,
+          start + if syntax.doubled_at(text, start) is none { 1 } else { 2 },
+        )
+      }
+  }
+
   match open.last()?.place {
     some(:between_arms) => return read_between_arms(text, start, edit open)
     some(:in_arm) if text[start] == '}' => {
@@ -80,6 +140,12 @@ fn read_between_arms(text: Str, start: Size, edit open: List<Open>) -> Markup {
 
 // Reads `{name, plural,`, and returns the name and where that ends.
 fn read_choice_opening(text: Str, start: Size) -> (Str, Size)? {
+  claim if result is some((_, end)) {
+    start < end <= text.size
+      and syntax.name_at(text, start + 1) is some(name)
+      and syntax.is_choice(text, name)
+  }
+
   (name, after_name) = try read_name(text, start + 1)
   if text.get(after_name) != ',' { return none }
   (kind, after_kind) = try read_name(text, after_name + 1)
@@ -99,6 +165,13 @@ fn read_format_opening(text: Str, start: Size) -> (Str, Size)? {
 
 // Reads a name in braces, which may have a format, as `{total, number}` and `{total:.2f}` do.
 fn read_braced(text: Str, start: Size, opening: Str, closing: Str) -> Markup? {
+  proved require (opening == `{` and closing == `}`) or (opening == `{{` and closing == `}}`)
+  claim if opening == `{` { is_spelled(result, syntax.braced_at(text, start)) }
+  claim if opening == `{{` { is_spelled(result, syntax.doubled_at(text, start)) }
+  claim if result is some(markup) {
+    markup.start == start and hides_nothing(text, markup, start + opening.size)
+  }
+
   if not text.bytes[start..].starts_with(opening) { return none }
   (name, after_name) = try read_name(text, start + opening.size)
   end = if has_format(text, after_name) { end_of_format(text, after_name) } else { after_name }
@@ -110,6 +183,9 @@ fn has_format(text: Str, after_name: Size) -> Bool { text.get(after_name) is som
 
 // A format stops at a brace, or at anything else that may start a placeholder.
 fn end_of_format(text: Str, start: Size) -> Size {
+  proved require start <= text.size
+  claim result == syntax.format_end(text, start)
+
   var end = start
   while text.get(end) is some(byte) and not braces.has(byte) {
     if byte == '%' and text.get(end + 1) == '(' { break }
@@ -121,6 +197,12 @@ fn end_of_format(text: Str, start: Size) -> Size {
 
 // Reads `%(name)s`. The last letter is part of the placeholder, since `%(name)d` fails on text.
 fn read_printf(text: Str, start: Size) -> Markup? {
+  proved require syntax.byte_is(text, start, '%') and syntax.byte_is(text, start + 1, '(')
+  claim is_spelled(result, syntax.printf_at(text, start))
+  claim if result is some(markup) {
+    markup.start == start and hides_nothing(text, markup, start + 1)
+  }
+
   name_end = end_of_name(text, start + 2)
   if name_end == start + 2 or text.get(name_end) != ')' { return none }
   letter_at = text.bytes.skip(name_end + 1, printf_options)
@@ -131,6 +213,14 @@ fn read_printf(text: Str, start: Size) -> Markup? {
 
 // Reads a name and the spaces around it, and returns the name and where the spaces end.
 fn read_name(text: Str, from: Size) -> (Str, Size)? {
+  claim if syntax.name_at(text, from) is some(name) {
+    result is some((spelling, after))
+      and spelling == text.bytes[name.start..name.end]
+      and after == name.after
+  } else {
+    result is none
+  }
+
   start = text.bytes.skip(from, spaces)
   end = end_of_name(text, start)
   if end == start { return none }
@@ -139,6 +229,9 @@ fn read_name(text: Str, from: Size) -> (Str, Size)? {
 
 // A name may have any character outside ASCII, so that one that was translated by mistake is found.
 fn end_of_name(text: Str, start: Size) -> Size {
+  proved require start <= text.size
+  claim result == syntax.name_end(text, start)
+
   var end = start
   while text.get(end) is some(byte) and is_name_byte(byte) { end += 1 }
   end
@@ -151,9 +244,18 @@ fn is_name_byte(byte: u8) -> Bool {
 // Returns each placeholder in `text` once. A choice that isn't closed gets a name of its own, so
 // that it matches neither a sound one nor the lack of one.
 pub fn names(text: Str) -> List<Text> {
+  claim if is_flat(text) {
+    (every name in result { syntax.has_placeholder(text, name) }) and every at in 0..text.size {
+      if placeholder_at(text, at) is some(written) { result.any(name => name.bytes == written) }
+    }
+  }
+
   Scan { markup, unclosed } = scan(text)
   var found = Set.of(markup.filter_map(each => each.placeholder))
+  spec closed = found
   for open in unclosed {
+    invariant if unclosed.is_empty() { identical(found, closed) }
+
     if open.place is not :in_format { found.add("unclosed {open.placeholder}") }
   }
 
@@ -168,6 +270,12 @@ pub spec fn are_same(source: Str, translation: Str) -> Bool {
 // Returns none if the two have exactly the same placeholders.
 pub fn compare(source: Str, translation: Str) -> Mismatch? {
   claim (result is none) == are_same(source, translation)
+
+  // This one doesn't depend on what the scanner finds.
+  claim if is_flat(source) and is_flat(translation) {
+    (result is none)
+      == (syntax.has_all_of(translation, source) and syntax.has_all_of(source, translation))
+  }
 
   wanted = names(source)
   given = names(translation)
