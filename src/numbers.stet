@@ -1,5 +1,6 @@
 // Carries a number that changed in the source over to a translation, where that's unambiguous.
 import unicode
+import ./placeholders
 import ./words
 
 // A number that changed, as the two wordings spell it.
@@ -22,11 +23,10 @@ const separating_spaces = [" ", "\u{a0}", "\u{2009}", "\u{202f}"]
 pub fn carry(before: Str, after: Str, translation: Str) -> Carry {
   olds = find_numbers(before)
   news = find_numbers(after)
-  if olds.map(number => number.spelling) == news.map(number => number.spelling) {
-    return :unchanged
-  }
-
-  if olds.size != news.size or setting(before, olds) != setting(after, news) { return :unclear }
+  if olds.size != news.size { return :unclear }
+  if every index, from in olds { from.spelling == news[index].spelling } { return :unchanged }
+  if setting(before, olds) != setting(after, news) { return :unclear }
+  if exact_labels(before) != exact_labels(after) { return :unclear }
 
   translated = find_numbers(translation)
   var changes = List<Change>(), spellings: List<Text> = translated.map(number => number.spelling)
@@ -39,7 +39,17 @@ pub fn carry(before: Str, after: Str, translation: Str) -> Carry {
     changes.push(Change { from: from.spelling, to: to.spelling })
   }
 
-  :carried(with_spellings(translation, translated, spellings), changes)
+  // A number that loses a separator may become a name, as in `{1 000}` and `{500}`.
+  changed = with_spellings(translation, translated, spellings)
+  if not placeholders.are_in_step(changed, translation) { return :unclear }
+  :carried(changed, changes)
+}
+
+// A label such as `=5` is never carried, so the 5 in its arm mustn't change without it.
+fn exact_labels(text: Str) -> List<Str> {
+  if not text.has('=') { return [] }
+  parts = placeholders.find_markup(text).filter(markup => markup.placeholder is none)
+  parts.map(markup => text[markup.start..markup.end]).filter(part => part.has('='))
 }
 
 // Returns the text that says what the numbers mean: any sign or currency that touches the first,

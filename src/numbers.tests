@@ -49,6 +49,20 @@ test "a number is left alone if there's any doubt" {
   expect carry(before, after, translation) == :unclear
 }
 
+test "a carry never makes a placeholder out of text" {
+  (before, after) = ("1,000 files", "500 files")
+  expect carry(before, after, each(`{1 000} fichiers`, "%(1,000)s")) == :unclear
+  expect carried(before, after, "(1 000) fichiers") == "(500) fichiers"
+}
+
+test "a number isn't carried into an arm whose label has changed too" {
+  translation = `{n, plural, =5 {5 fichiers} other {des fichiers}}`
+  before = `{n, plural, =5 {5 files} other {files}}`
+  expect carry(before, before.replace("5", "6"), translation) == :unclear
+  expect carried("{before} in 2 days", "{before} in 3 days", "{translation} en 2 jours")
+    == "{translation} en 3 jours"
+}
+
 test "each number lands in its own place" (a: u8, b: u8, new_a: u16, new_b: u16) {
   result = carry("{a} cats and {b} dogs", "{new_a} cats and {new_b} dogs", "{b} chiens, {a} chats")
   if a == new_a and b == new_b {

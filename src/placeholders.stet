@@ -18,6 +18,7 @@ type Scan { markup: List<Markup>, unclosed: List<Open> }
 
 const spaces = ascii_set(" \t\r\n")
 const braces = ascii_set("\{}")
+const markup_signs = ascii_set("\{}%")
 const printf_options = ascii_set("0123456789.+-#")
 const choice_kinds = ["plural", "select", "selectordinal"]
 
@@ -74,6 +75,7 @@ fn scan(text: Str) -> Scan {
       at += 2
     } else {
       at += 1
+      at += text.bytes[at..].find_in(markup_signs) else (text.size - at)
     }
   }
 
@@ -244,6 +246,12 @@ fn is_name_byte(byte: u8) -> Bool {
 // Returns each placeholder in `text` once. A choice that isn't closed gets a name of its own, so
 // that it matches neither a sound one nor the lack of one.
 pub fn names(text: Str) -> List<Text> {
+  claim every name: Text {
+    result.has(name)
+      == (scan(text).markup.any(markup => markup.placeholder == name)
+        or unclosed_names(scan(text).unclosed).has(name))
+  }
+
   claim if is_flat(text) {
     (every name in result { syntax.has_placeholder(text, name) }) and every at in 0..text.size {
       if placeholder_at(text, at) is some(written) { result.any(name => name.bytes == written) }
@@ -252,14 +260,16 @@ pub fn names(text: Str) -> List<Text> {
 
   Scan { markup, unclosed } = scan(text)
   var found = Set.of(markup.filter_map(each => each.placeholder))
-  spec closed = found
-  for open in unclosed {
-    invariant if unclosed.is_empty() { identical(found, closed) }
-
-    if open.place is not :in_format { found.add("unclosed {open.placeholder}") }
+  found.extend(unclosed_names(unclosed))
+  prove every each in markup {
+    if each.placeholder is some(name) { found.keys().has(name) }
   }
 
   found.keys()
+}
+
+fn unclosed_names(unclosed: [Open]) -> List<Text> {
+  unclosed.filter(open => open.place is not :in_format).map(open => "unclosed {open.placeholder}")
 }
 
 pub spec fn are_same(source: Str, translation: Str) -> Bool {
@@ -282,4 +292,17 @@ pub fn compare(source: Str, translation: Str) -> Mismatch? {
   missing = wanted.filter(name => not given.has(name))
   unknown = given.filter(name => not wanted.has(name))
   if missing.is_empty() and unknown.is_empty() { none } else { Mismatch { missing, unknown } }
+}
+
+// Whether the two have the same placeholders, as often and in the same order. It's quicker than
+// `compare`.
+pub fn are_in_step(first: Str, second: Str) -> Bool {
+  claim if result {
+    every name: Text { names(first).has(name) == names(second).has(name) }
+  }
+
+  (a, b) = (scan(first), scan(second))
+  a.unclosed == b.unclosed
+    and a.markup.size == b.markup.size
+    and every at, markup in a.markup { markup.placeholder == b.markup[at].placeholder }
 }
