@@ -21,6 +21,39 @@ const separating_spaces = [" ", "\u{a0}", "\u{2009}", "\u{202f}"]
 
 // `translation` is of the wording `before`. Either every changed number is carried, or none is.
 pub fn carry(before: Str, after: Str, translation: Str) -> Carry {
+  spec was = find_numbers(before)
+  spec now = find_numbers(after)
+  spec hers = find_numbers(translation)
+  claim (result is :unchanged)
+    == (was.size == now.size
+      and every index in 0..was.size { was[index].spelling == now[index].spelling })
+
+  // There's no doubt which number is which.
+  claim if result is :carried(..) {
+    was.size == now.size and every index, from in was {
+      from.spelling == now[index].spelling or (is_only(was, from) and is_only(hers, from))
+    }
+  }
+
+  claim if result is :carried(..) {
+    was.size > 0 and now.size > 0 and setting(before, was) == setting(after, now)
+  }
+
+  // All the changed numbers are carried, and every other byte stays.
+  claim if result is :carried(changed, _) {
+    any spellings: List<Text> {
+      is_respelled(changed, translation, hers, spellings)
+        and are_carried(spellings, hers, was, now, was.size)
+    }
+  }
+
+  // `carry` checks this one itself, and gives up if it doesn't hold.
+  claim if result is :carried(changed, _) {
+    every name: Text {
+      placeholders.names(changed).has(name) == placeholders.names(translation).has(name)
+    }
+  }
+
   olds = find_numbers(before)
   news = find_numbers(after)
   if olds.size != news.size { return :unclear }
@@ -31,6 +64,12 @@ pub fn carry(before: Str, after: Str, translation: Str) -> Carry {
   translated = find_numbers(translation)
   var changes = List<Change>(), spellings: List<Text> = translated.map(number => number.spelling)
   for index, from in olds {
+    invariant are_carried(spellings, translated, olds, news, index)
+    invariant every done in 0..index {
+      olds[done].spelling == news[done].spelling
+        or (is_only(olds, olds[done]) and is_only(translated, olds[done]))
+    }
+
     to = news[index]
     if from.spelling == to.spelling { continue }
     if find_only(olds, from) is none { return :unclear }
@@ -71,6 +110,12 @@ fn setting(text: Str, numbers: [Number]) -> List<Str> {
 
 // Returns the position of the number that has the digits of `wanted`, if there's just one.
 fn find_only(numbers: [Number], wanted: Number) -> Size? {
+  claim (result is not none) == is_only(numbers, wanted)
+  claim if result is some(only) {
+    only < numbers.size
+      and every at, number in numbers { (number.groups == wanted.groups) == (at == only) }
+  }
+
   if numbers.count(number => number.groups == wanted.groups) != 1 { return none }
   numbers.find_where(number => number.groups == wanted.groups)
 }
@@ -78,15 +123,29 @@ fn find_only(numbers: [Number], wanted: Number) -> Size? {
 // Spells `to` in the way that the translation spelled `from`. Returns none if that would take a
 // separator which the translation gives no example of.
 fn respell(from: Number, to: Number, translated: Number) -> Text? {
+  claim if result is some(spelling) { is_spelled(spelling, to.groups, translated.separators) }
+
   if not to.separators.is_empty() and to.separators != from.separators { return none }
   var spelling: Text = to.groups[0]
-  for index, group in to.groups[1..] { spelling.add("{translated.separators[index]}{group}") }
+  for index, group in to.groups[1..] {
+    invariant index <= translated.separators.size
+      and spelling == joined(to.groups, translated.separators, index + 1)
+
+    spelling.add("{translated.separators[index]}{group}")
+  }
+
   spelling
 }
 
 fn with_spellings(text: Str, numbers: [Number], spellings: [Text]) -> Text {
+  proved require are_in_order(numbers, text.size) and spellings.size == numbers.size
+  claim is_respelled(result, text, numbers, spellings)
+
   var changed = "", at = 0
   for index, number in numbers {
+    invariant changed == respelled(text, numbers, spellings, index)
+    invariant at == if index == 0 { 0 } else { numbers[index - 1].end }
+
     changed.add("{text[at..number.start]}{spellings[index]}")
     at = number.end
   }
@@ -96,11 +155,52 @@ fn with_spellings(text: Str, numbers: [Number], spellings: [Text]) -> Text {
 
 // The digits in a placeholder, as in `{0}`, aren't numbers.
 fn find_numbers(text: Str) -> List<Number> {
+  claim are_in_order(result, text.size) and result.all(number => number.is_in(text))
+
+  // They're all in the prose, and they have all of its digits.
+  spec stretches = words.prose(text)
+  claim every number in result {
+    stretches.any(
+      stretch => stretch.offset <= number.start and number.end <= stretch.offset + stretch.text.size
+    )
+  }
+
+  claim every stretch in stretches {
+    have_digits(result, text, stretch.offset, stretch.offset + stretch.text.size)
+  }
+
   var numbers = List<Number>()
-  for stretch in words.prose(text) {
+  for index, stretch in words.prose(text) {
+    invariant are_in_order(numbers, stretches.get(index)?.offset else text.size)
+    invariant every number in numbers {
+      stretches.any(
+        each => each.offset <= number.start and number.end <= each.offset + each.text.size
+      )
+    }
+
+    invariant every done in stretches[..index] {
+      have_digits(numbers, text, done.offset, done.offset + done.text.size)
+    }
+
+    invariant numbers.all(number => number.is_in(text))
+
     prose_end = stretch.offset + stretch.text.size
     var at = stretch.offset
     while text.bytes[at..prose_end].find_in(digits) is some(distance) {
+      invariant stretch.offset <= at <= prose_end and are_in_order(numbers, at)
+      invariant every number in numbers {
+        stretches.any(
+          each => each.offset <= number.start and number.end <= each.offset + each.text.size
+        )
+      }
+
+      invariant every done in stretches[..index] {
+        have_digits(numbers, text, done.offset, done.offset + done.text.size)
+      }
+
+      invariant have_digits(numbers, text, stretch.offset, at)
+      invariant numbers.all(number => number.is_in(text))
+
       number = read_number(text[..prose_end], at + distance)
       at = number.end
       numbers.push(number)
@@ -111,13 +211,31 @@ fn find_numbers(text: Str) -> List<Number> {
 }
 
 fn read_number(text: Str, start: Size) -> Number {
+  proved require start < text.size and digits.has(text[start])
+  claim result.start == start and result.is_in(text)
+
   var groups = List<Str>(), separators = List<Str>(), at = start
   loop {
+    invariant start <= at < text.size and digits.has(text[at]) and groups.size == separators.size
+    invariant groups.all(group => group.size > 0 and group.bytes.all(byte => byte is '0'..='9'))
+    invariant separators.all(mark => separating_marks.has(mark) or separating_spaces.has(mark))
+    invariant if groups.is_empty() {
+      at == start
+    } else {
+      text.bytes[start..at] == joined(groups, separators, groups.size) + separators[groups.size - 1]
+    }
+
     end = text.bytes.skip(at, digits)
+    if not groups.is_empty() {
+      proof joined_ignores_the_rest(groups, separators, [text[at..end]], [], groups.size)
+    }
+
     groups.push(text[at..end])
+    prove text.bytes[start..end] == joined(groups, separators, groups.size)
     separator = leading_separator(text[end..])
       else return Number { start, end, spelling: text[start..end], groups, separators }
 
+    proof joined_ignores_the_rest(groups, separators, [], [separator], groups.size)
     separators.push(separator)
     at = end + separator.size
   }
@@ -125,8 +243,115 @@ fn read_number(text: Str, start: Size) -> Number {
 
 // A mark continues a number if a digit follows it, and a space does if exactly three digits do.
 fn leading_separator(rest: Str) -> Str? {
+  claim if result is some(mark) {
+    (separating_marks.has(mark) or separating_spaces.has(mark))
+      and mark.size < rest.size
+      and mark == rest.bytes[..mark.size]
+      and digits.has(rest[mark.size])
+  }
+
   separator = unicode.first_graphemes(rest, 1)
   digit_count = rest.bytes.skip(separator.size, digits) - separator.size
   if separating_marks.has(separator) and digit_count > 0 { return separator }
   if separating_spaces.has(separator) and digit_count == 3 { separator } else { none }
+}
+
+// The rest of this file defines the terms that the claims use.
+
+// The first `count` groups, with a separator between each and the next.
+spec fn joined(groups: [Str], separators: [Str], count: Int) -> [u8] {
+  require 1 <= count <= groups.size and count <= separators.size + 1
+
+  if count == 1 { return groups[0] }
+  joined(groups, separators, count - 1) + separators[count - 2] + groups[count - 1]
+}
+
+proof fn joined_ignores_the_rest(
+  groups: [Str],
+  separators: [Str],
+  more_groups: [Str],
+  more_separators: [Str],
+  count: Int,
+) {
+  require 1 <= count <= groups.size and count <= separators.size + 1
+  claim joined(groups + more_groups, separators + more_separators, count)
+    == joined(groups, separators, count)
+}
+
+spec fn is_spelled(spelling: [u8], groups: [Str], separators: [Str]) -> Bool {
+  1 <= groups.size <= separators.size + 1 and spelling == joined(groups, separators, groups.size)
+}
+
+// `text` has this number where it says, and it's made only of digits and separators.
+spec fn Number.is_in(self, text: [u8]) -> Bool {
+  @start < @end <= text.size
+    and @spelling == text[@start..@end]
+    and @groups.size == @separators.size + 1
+    and is_spelled(@spelling, @groups, @separators)
+    and @groups.all(group => group.size > 0 and group.bytes.all(byte => byte is '0'..='9'))
+    and @separators.all(mark => separating_marks.has(mark) or separating_spaces.has(mark))
+}
+
+// `changed` is `text`, with each of its numbers replaced by the spelling at the same index.
+spec fn is_respelled(changed: [u8], text: [u8], numbers: [Number], spellings: [Text]) -> Bool {
+  spellings.size == numbers.size
+    and are_in_order(numbers, text.size)
+    and changed
+      == respelled(text, numbers, spellings, numbers.size) + text[numbers.last()?.end else 0..]
+}
+
+// The same, as far as the end of the first `count` numbers.
+spec fn respelled(text: [u8], numbers: [Number], spellings: [Text], count: Int) -> [u8] {
+  require 0 <= count <= numbers.size
+    and count <= spellings.size
+    and are_in_order(numbers, text.size)
+
+  if count == 0 { return [] }
+  start = if count == 1 { 0 } else { numbers[count - 2].end }
+  respelled(text, numbers, spellings, count - 1)
+    + text[start..numbers[count - 1].start]
+    + spellings[count - 1]
+}
+
+spec fn are_in_order(numbers: [Number], end: Int) -> Bool {
+  every at, number in numbers {
+    number.start < number.end <= end
+      and every earlier in 0..at { numbers[earlier].end <= number.start }
+  }
+}
+
+// Each digit of `text` in `from..to` is part of one of the numbers.
+spec fn have_digits(numbers: [Number], text: [u8], from: Int, to: Int) -> Bool {
+  every at in 0..text.size {
+    if from <= at < to and text[at] is '0'..='9' {
+      numbers.any(number => number.start <= at < number.end)
+    }
+  }
+}
+
+spec fn is_only(numbers: [Number], wanted: Number) -> Bool {
+  numbers.count(number => number.groups == wanted.groups) == 1
+}
+
+// Of the first `count` numbers of the wordings, one that changed gives its new digits to the
+// translation's number that had its old ones. Every other number is spelled as it was.
+spec fn are_carried(
+  spellings: [Text],
+  translated: [Number],
+  olds: [Number],
+  news: [Number],
+  count: Int,
+) -> Bool {
+  spellings.size == translated.size
+    and count <= olds.size == news.size
+    and every target, number in translated {
+      (spellings[target] == number.spelling or any index in 0..count {
+        olds[index].spelling != news[index].spelling and olds[index].groups == number.groups
+      })
+        and every index in 0..count {
+          if olds[index].spelling != news[index].spelling and olds[index].groups == number.groups {
+            is_spelled(spellings[target], news[index].groups, number.separators)
+          }
+        }
+    }
 }

@@ -23,7 +23,18 @@ const printf_options = ascii_set("0123456789.+-#")
 const choice_kinds = ["plural", "select", "selectordinal"]
 
 // Returns the markup in `text`, in order.
-pub fn find_markup(text: Str) -> List<Markup> { scan(text).markup }
+pub fn find_markup(text: Str) -> List<Markup> {
+  claim are_in_order(result, text.size)
+
+  scan(text).markup
+}
+
+pub spec fn are_in_order(found: [Markup], end: Int) -> Bool {
+  every at, markup in found {
+    markup.start < markup.end <= end
+      and every earlier in 0..at { found[earlier].end <= markup.start }
+  }
+}
 
 spec fn is_spelled(found: Markup?, spelling: [u8]?) -> Bool {
   if spelling is some(bytes) {
@@ -54,13 +65,14 @@ spec fn has_all_before(text: [u8], found: [Markup], end: Int) -> Bool {
 }
 
 fn scan(text: Str) -> Scan {
+  claim are_in_order(result.markup, text.size)
   claim if is_flat(text) {
     result.unclosed.is_empty() and has_all_before(text, result.markup, text.size)
   }
 
   var found = List<Markup>(), open = List<Open>(), at = 0
   while at < text.size {
-    invariant 0 <= at <= text.size
+    invariant 0 <= at <= text.size and are_in_order(found, at)
     invariant if is_flat(text) { open.is_empty() }
     invariant if is_flat(text) {
       not syntax.is_escaped(text, at) and syntax.doubled_at(text, at - 1) is none

@@ -6,14 +6,33 @@ import ./placeholders
 pub data Prose { offset: Size, text: Str }
 
 pub fn prose(message: Str) -> List<Prose> {
+  // The stretches are just the gaps before, between and after the markup.
+  spec found = placeholders.find_markup(message)
+  claim result.size == found.size + 1
+  claim every index, stretch in result { is_gap(stretch, message, found, index) }
+
   var stretches = List<Prose>(), at = 0
-  for markup in placeholders.find_markup(message) {
+  for index, markup in placeholders.find_markup(message) {
+    invariant stretches.size == index and at == if index == 0 { 0 } else { found[index - 1].end }
+    invariant every done, stretch in stretches { is_gap(stretch, message, found, done) }
+
     stretches.push(Prose { offset: at, text: message[at..markup.start] })
     at = markup.end
   }
 
   stretches.push(Prose { offset: at, text: message[at..] })
   stretches
+}
+
+pub spec fn is_gap(
+  stretch: Prose,
+  message: [u8],
+  found: [placeholders.Markup],
+  index: Int,
+) -> Bool {
+  start = found.get(index - 1)?.end else 0
+  end = found.get(index)?.start else message.size
+  start <= end <= message.size and stretch.offset == start and stretch.text == message[start..end]
 }
 
 // A number is a word, but placeholders and punctuation aren't.
