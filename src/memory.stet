@@ -127,10 +127,7 @@ fn gather(review: Review, position: Size) -> List<Earlier> {
     if other != position { add_history(edit earlier, message.id, message.history) }
   }
 
-  spec of_messages = earlier
   for id, history in review.retired {
-    invariant are_hers(earlier, review)
-    invariant of_messages.is_prefix_of(earlier)
     invariant every done, its_history in review.retired {
       _rest.has(done) or lists_all(earlier, its_history)
     }

@@ -127,13 +127,7 @@ fn respell(from: Number, to: Number, translated: Number) -> Text? {
 
   if not to.separators.is_empty() and to.separators != from.separators { return none }
   var spelling: Text = to.groups[0]
-  for index, group in to.groups[1..] {
-    invariant index <= translated.separators.size
-      and spelling == joined(to.groups, translated.separators, index + 1)
-
-    spelling.add("{translated.separators[index]}{group}")
-  }
-
+  for index, group in to.groups[1..] { spelling.add("{translated.separators[index]}{group}") }
   spelling
 }
 
@@ -143,7 +137,6 @@ fn with_spellings(text: Str, numbers: [Number], spellings: [Text]) -> Text {
 
   var changed = "", at = 0
   for index, number in numbers {
-    invariant changed == respelled(text, numbers, spellings, index)
     invariant at == if index == 0 { 0 } else { numbers[index - 1].end }
 
     changed.add("{text[at..number.start]}{spellings[index]}")
@@ -178,26 +171,10 @@ fn find_numbers(text: Str) -> List<Number> {
       )
     }
 
-    invariant every done in stretches[..index] {
-      have_digits(numbers, text, done.offset, done.offset + done.text.size)
-    }
-
-    invariant numbers.all(number => number.is_in(text))
-
     prose_end = stretch.offset + stretch.text.size
     var at = stretch.offset
     while text.bytes[at..prose_end].find_in(digits) is some(distance) {
       invariant stretch.offset <= at <= prose_end and are_in_order(numbers, at)
-      invariant every number in numbers {
-        stretches.any(
-          each => each.offset <= number.start and number.end <= each.offset + each.text.size
-        )
-      }
-
-      invariant every done in stretches[..index] {
-        have_digits(numbers, text, done.offset, done.offset + done.text.size)
-      }
-
       invariant have_digits(numbers, text, stretch.offset, at)
       invariant numbers.all(number => number.is_in(text))
 
@@ -218,7 +195,6 @@ fn read_number(text: Str, start: Size) -> Number {
   loop {
     invariant start <= at < text.size and digits.has(text[at]) and groups.size == separators.size
     invariant groups.all(group => group.size > 0 and group.bytes.all(byte => byte is '0'..='9'))
-    invariant separators.all(mark => separating_marks.has(mark) or separating_spaces.has(mark))
     invariant if groups.is_empty() {
       at == start
     } else {
@@ -235,6 +211,7 @@ fn read_number(text: Str, start: Size) -> Number {
     separator = leading_separator(text[end..])
       else return Number { start, end, spelling: text[start..end], groups, separators }
 
+    // A separator that no group follows yet doesn't change what's been joined.
     proof joined_ignores_the_rest(groups, separators, [], [separator], groups.size)
     separators.push(separator)
     at = end + separator.size
