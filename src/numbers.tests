@@ -84,3 +84,53 @@ test "nothing but the number changes" (prefix: Text, suffix: Text, from: u16, to
 test "any texts can be compared" (before: Text, after: Text, translation: Text) {
   _ = carry(before, after, translation)
 }
+
+type Shape = whole | decimal | thousands
+
+// How a language writes its numbers.
+table Language | point: Str | comma: Str {
+  english      | "."        | ","
+  german       | ","        | "."
+  french       | ","        | "\u{202f}"
+  swiss        | "."        | "’"
+}
+
+type Value = Int where 1 <= it <= 4  // With so few, they're often the same.
+
+data Slot { shape: Shape, before: Value, after: Value }
+type Slots = List<Slot> where it.size <= 6
+
+fn Language.write(self, shape: Shape, value: Value) -> Text {
+  match shape {
+    :whole => "{value}"
+    :decimal => "{value}{@point}50"
+    :thousands => "{value}{@comma}000"
+  }
+}
+
+// The proofs say what a carry may do. This also says when there has to be one.
+test "numbers are carried whenever each that changed is the only one of its value" (
+  slots: Slots,
+  language: Language,
+) {
+  var before = "", after = "", translation = "", expected = ""
+  for slot in slots {
+    before.add("{Language.english.write(slot.shape, slot.before)} of \{1} and ")
+    after.add("{Language.english.write(slot.shape, slot.after)} of \{1} and ")
+    translation.insert(0, "%(2)s é {language.write(slot.shape, slot.before)}, ")
+    expected.insert(0, "%(2)s é {language.write(slot.shape, slot.after)}, ")
+  }
+
+  changed = slots.filter(slot => slot.before != slot.after)
+  is_clear = changed.all(
+    slot => slots.count(other => other.shape == slot.shape and other.before == slot.before) == 1
+  )
+  result = carry(before, after, translation)
+  if changed.is_empty() {
+    expect result == :unchanged
+  } else if is_clear {
+    expect result is :carried(text, changes) and text == expected and changes.size == changed.size
+  } else {
+    expect result == :unclear
+  }
+}

@@ -31,6 +31,18 @@ test "approving lowers the count, and deferring doesn't" {
   expect review.words_waiting() == 11
 }
 
+test "the session's approvals are listed, without what she deferred or took back" {
+  var review = french_review()
+  review.defer(4)
+  review.approve(3, "Choisissez une coleur")
+  review.approve(3, "Choisissez une couleur")
+  review.approve(1, "Trente jours")
+  _ = review.undo()
+  expect review.new_approvals() == Map.of_pairs([
+    ("colour", Translation { source: "Pick a color", text: "Choisissez une couleur" }),
+  ])
+}
+
 test "decisions are undone in reverse, and one that changed nothing isn't counted" {
   var review = french_review()
   review.defer(1)

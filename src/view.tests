@@ -1,6 +1,8 @@
 // A Session runs the view with no terminal.
+import ./catalog { Catalog }
 import ./review { Review }
 import ./samples { french_review, review_of }
+import ./saved
 
 const down = "\x1b[B"
 const escape = "\x1b"
@@ -182,4 +184,42 @@ test "no keys approve a message but the one on the screen, or with other placeho
         or (message.id == shown and key is "k" | "\r")
     }
   }
+}
+
+table Scrap | text: Str {
+  word      | "file "
+  digit     | "1"
+  thousands | ",000"
+  narrow    | "\u{202f}"
+  accent    | "\u{301}"
+  kanji     | "件"
+  control   | "\x1b\r\n"
+  opening   | `{`
+  closing   | `}`
+  format    | `{a:`
+  choice    | `{n, plural, =1`
+  printf    | "%(a)"
+}
+
+type Scraps = List<Scrap> where it.size <= 8
+type Rows = List<(Scraps, Scraps, Scraps)> where it.size <= 4
+
+// A panic would end the session, and lose what hadn't been saved.
+test "any texts can be shown, kept and borrowed, and what she approves is there next time" (
+  rows: Rows,
+) {
+  var old_sources = Catalog(), new_sources = Catalog(), existing = Catalog()
+  for number, (before, added, translated) in rows {
+    old_sources["{number}"] = before.map(scrap => scrap.text).join("")
+    new_sources["{number}"] = (added + before).map(scrap => scrap.text).join("")
+    existing["{number}"] = (translated + before).map(scrap => scrap.text).join("")
+  }
+
+  var desk = Desk(Review.new(old_sources, new_sources, existing))
+  for _ in rows {
+    for key in ["k", "1", "\r", escape, down] { _ = desk.press(key) }
+  }
+
+  file = saved.decode(desk.app.review.to_saved().encode())
+  expect Review.new(old_sources, new_sources, existing, file).messages == desk.app.review.messages
 }

@@ -1,0 +1,16 @@
+table Piece | text: Str           | words: Str {
+  plain     | "file"              | "file"
+  elided    | "l’été"             | "l’été"
+  quoted    | "'a'"               | "a"
+  amount    | "$1,000.50."        | "1,000.50"
+  chinese   | "文件"              | "文 件"
+  dash      | "—"                 | ""
+  braced    | `x{total, number}y` | "x y"
+  printf    | "%(count)d"         | ""
+  choice    | `{n, plural, =1 {one file} other {{n} files}}` | "one file files"
+}
+
+test "a message's words are just those of its pieces" (pieces: List<Piece>) {
+  message = pieces.map(piece => piece.text).join(each(" ", "\n", "\u{a0}", " / "))
+  expect split(message) == pieces.flat_map(piece => piece.words.words().list())
+}
