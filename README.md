@@ -35,17 +35,49 @@ To write just the approved translations, in the form that the application loads,
     tmp/main example/en-1.json example/en-2.json example/fr-1.json tmp/fr.review.json --export tmp/fr-2.json
 
 ## What's proved
-- An approved translation has the same placeholders as its source, and any text that has them and
-  isn't blank can be approved. Finding the placeholders in a text is only tested.
-- A message is approved only if its latest translation is recorded as made for its present wording,
-  byte for byte. Approving one message changes no other, and drops none of its earlier translations.
-- The translations chosen for an export are those of the approved messages, and no others.
-- The ranking never puts an exact match below an approximate one, and leaves out an exact match's
-  text only for five other exact matches. Gathering the translations to rank is only tested.
-- The count of words waiting is the total for every message that isn't approved. Splitting a text
-  into words is only tested.
+Each of these holds for any input, if the call returns. That nothing panics is only tested.
+
+**Placeholders.** An approved translation has the same placeholders as its source, and any text that
+has them and isn't blank can be approved. The scanner finds just the placeholders that are written,
+as src/syntax.stet defines them, in any text that has no choice (`plural`, `select` or
+`selectordinal`) and no format with a placeholder inside. In a text that has one, finding them is
+only tested.
+
+**Approvals.** A message is approved only if its latest translation is recorded as made for its
+present wording, byte for byte. A loaded translation keeps the wording that the saved file gives it,
+and only a text that the saved file doesn't have for that message is paired with the old source. In
+the next session an approval stands if the wording is the same, and lapses if it isn't, unless the
+existing file brings such a text for wording that the old and new sources share. Apart from an undo,
+only the selected message ever changes. That the screen shows that message is only tested.
+
+**Suggestions.** An exact match is never below an approximate one. Any message's translation of the
+same wording is offered, even a removed message's, unless it's blank, was corrected, is the selected
+message's current one, or gives way to five other exact matches. Each suggestion is one of your
+translations, with the wording that it was for, and they're brought up to date after every move and
+decision. Which approximate matches are offered, and their order, is only tested.
+
+**Numbers.** If numbers are carried, each one that changed is the only one with its digits in the
+earlier wording and in the translation. It gets the new digits with the translation's separators,
+and every other byte stays. That the placeholders stay the same is checked on every carry, which is
+given up if they don't. It's only tested where one number ends and the next begins, that a changed
+unit, sign or label stops a carry, and that a clear case is carried at all.
+
+**Words waiting.** The review has every message of the new source, and the count, which is the one
+that's saved, is the total for all that aren't approved, deferred or not. Splitting a text into
+words is only tested.
+
+**Your translations.** Loading keeps every saved translation and every existing text that isn't
+empty. A decision only adds to a message's translations, and an undo puts the message back as it was
+before the latest one. The saved form has them all, even those of removed messages, reads back as it
+was written, and gives them all to the next session, whatever the other three files hold by then.
+Writing it to the disk is only tested.
+
+**Files.** Only a save or an export writes a file. An export has the approved messages' translations
+and no others, and is written only after its target was found to be none of the other four files.
+That a save leaves alone a file that isn't this session's review is checked on every save, and tested.
 
 ## What's only tested
-Pairing the loaded translations with their wordings, the highlighting, the order of approximate
-matches, carrying numbers over, the screen and its keys, and reading and writing the files. The tests
-include a failing disk, a power cut, two sessions on one file and a release of 50,000 messages.
+Besides what's named above: the highlighting, the screen and its keys, the command line, and reading
+the catalogs. A model follows three messages through many releases, while all three files change.
+The tests also include a failing disk, a power cut, two sessions on one file and a release of 50,000
+messages.
