@@ -40,7 +40,7 @@ Each of these holds for any input, if the call returns. That nothing panics is o
 **Placeholders.** An approved translation has the same placeholders as its source, and any text that
 has them and isn't blank can be approved. The scanner finds just the placeholders that are written,
 as src/syntax.stet defines them, in any text that has no choice (`plural`, `select` or
-`selectordinal`) and no format with a placeholder inside. In a text that has one, finding them is
+`selectordinal`) and no format with a `{` or `%(` inside. In a text that has one, finding them is
 only tested.
 
 **Approvals.** A message is approved only if its latest translation is recorded as made for its
