@@ -75,6 +75,15 @@ test "s and q are just letters in the editor" with scenarios {
   with_sample_files(() => press(start("14 words waiting"), "e quoi sinon", "jours. quoi sinon"))
 }
 
+// A terminal sends Alt-B as Esc and b, and a Mac's sends Option-Left in the same way.
+test "Alt-B goes back a word in the editor, and Esc alone discards the edit" with scenarios {
+  with_sample_files(() => {
+    process = start("14 words waiting")
+    press(process, "e un trois\x1bbdeux ", "jours. un deux trois")
+    press(process, "\x1b", "Up and Down choose")
+  })
+}
+
 test "her decisions are saved at Ctrl-C or a signal" with scenarios {
   signal: unix.SignalKind? = each(none, :term, :hup)
   with_sample_files(() => {
