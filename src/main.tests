@@ -84,6 +84,17 @@ test "Alt-B goes back a word in the editor, and Esc alone discards the edit" wit
   })
 }
 
+test "no key that's pressed with Alt decides a message or closes the editor" with scenarios {
+  with_sample_files(() => {
+    process = start("14 words waiting")
+    keys = "abcdefghijklmnopqrstuvwxyz12345 \r\x7f".char_list().map(key => "\x1b{key}").join("")
+    press(process, "{keys}e", "Enter approves")
+    press(process, "{keys} quokka", "quokka")
+    process.type_text("\x03")
+    expect process.wait_for_exit(5s) == 130 and saved_count() is none
+  })
+}
+
 test "her decisions are saved at Ctrl-C or a signal" with scenarios {
   signal: unix.SignalKind? = each(none, :term, :hup)
   with_sample_files(() => {
