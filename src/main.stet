@@ -61,7 +61,7 @@ fn run_on_screen(edit app: App, edit file: SaveFile) -> ui.Ending {
   (ending, received) = terminal.full_screen(time_to_stop, screen => with ScreenIo = screen.io() {
     // The mouse is left to the terminal, so that she can select text to copy. `ui.run` would copy
     // the whole review twice for each key.
-    options = ui.Options { uses_mouse: false, uses_alt: false }
+    options = ui.Options { uses_mouse: false }
     ui.run_without_undo(options, (edit provider) => with ui.View = edit provider {
       view.show(edit app)
       saving.handle_events(edit app, edit file)

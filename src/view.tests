@@ -16,7 +16,7 @@ fn Desk.new(take review: Review) -> Desk {
 }
 
 fn Desk.frame_after(edit self, keys: Str) -> tui.Frame {
-  @session.send_keys(keys, uses_alt: false)
+  @session.send_keys(keys)
   @session.render((edit provider) => with ui.View = edit provider { show(edit @app) })
 }
 
