@@ -208,6 +208,13 @@ test "an export doesn't overwrite a file that was loaded" with scenarios {
   })
 }
 
+test "an export doesn't take the place of a review that hasn't been saved yet" with scenarios {
+  with_sample_files(() => {
+    result = run_command("{arguments} --export {each("out.json", "./out.json")}")
+    expect result.exit_code == 1 and read_file("out.json") is none
+  })
+}
+
 test "an export is written whole or not at all" with scenarios {
   with_sample_files(() => scenarios.check_all_or_nothing("{arguments} --export fr.new.json"))
 }
