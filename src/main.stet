@@ -102,6 +102,7 @@ fn export(review: Review, target: cli.File, options: Options) {
       and io.is_same_file(path, options.new_sources.path()) returned false
       and io.is_same_file(path, options.existing.path()) returned false
       and io.is_same_file(path, options.out.path()) returned false
+      and io.is_within(path, options.out.path()) returned false
   }
 
   approved = review.approved_catalog()
