@@ -113,6 +113,11 @@ fn export(review: Review, target: cli.File, options: Options) {
       }
     }
 
+    // `is_same_file` is false for a review that hasn't been saved yet.
+    if io.is_within(target.path(), options.out.path()) {
+      fail Failure { message: "the export would take the place of {options.out}" }
+    }
+
     io.save(target.path(), catalog.encode(approved))
   } catch io.Error(e) {
     fail Failure { message: "can't export: {e}" }
