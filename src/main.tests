@@ -132,6 +132,17 @@ test "q doesn't leave while the disk is failing, and saving recovers with it" wi
   })
 }
 
+test "a save that she asked for is tried again, even if she has decided nothing" with scenarios {
+  with_sample_files(() => {
+    process = start("14 words waiting")
+    set_disk_fault(:full)
+    press(process, "sq", "Not saved")
+    set_disk_fault(:ok)
+    expect becomes_true(5s, () => saved_count() == 14)
+    quit(process)
+  })
+}
+
 test "of two sessions that save at once, one is told, and its approvals are printed"
     with scenarios {
   with_sample_files(() => {
