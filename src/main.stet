@@ -77,7 +77,7 @@ fn run_on_screen(edit app: App, edit file: SaveFile) -> ui.Ending {
 
 // Saves her decisions however the screen ended.
 fn finish(review: Review, edit file: SaveFile) {
-  claim if succeeds { review.revision == 0 or not file.is_behind(review) }
+  claim if succeeds { not file.is_behind(review) }
 
   if review.revision == 0 {
     return Console.print("No changes. {review.describe_waiting()}")

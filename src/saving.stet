@@ -28,7 +28,7 @@ pub fn SaveFile.is_behind(self, review: Review) -> Bool { @revision != review.re
 pub fn SaveFile.save(edit self, review: Review) {
   // A save that fails leaves the file behind, so that it's tried again.
   claim if succeeds { not @is_behind(review) and io.update returned _ }
-  claim if fails { @revision == old @revision }
+  claim if fails { @is_behind(review) }
   claim before io.update(path, _, _, _) { path == old @path }
 
   contents = review.to_saved().encode().into_bytes()
