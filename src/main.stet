@@ -79,7 +79,7 @@ fn run_on_screen(edit app: App, edit file: SaveFile) -> ui.Ending {
 fn finish(review: Review, edit file: SaveFile) {
   claim if succeeds { not file.is_behind(review) }
 
-  if review.revision == 0 {
+  if review.revision == 0 and not file.is_behind(review) {
     return Console.print("No changes. {review.describe_waiting()}")
   }
 

@@ -14,7 +14,7 @@ pub type SaveFile {
   // What the file may hold, if nobody else has changed it. A save that fails may still have
   // replaced it, and then there are two possibilities.
   own_contents: List<List<u8>>,
-  revision: Int = 0,  // that of the review, at the last save
+  revision: Int? = 0,  // that of the review at the last save, or none if that failed
 }
 
 // `contents` is what was read from the file, or none if it's missing.
@@ -43,6 +43,7 @@ pub fn SaveFile.save(edit self, review: Review) {
     contents
   }) catch e {
     @own_contents = own
+    @revision = none
     fail e
   }
 
