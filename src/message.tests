@@ -44,6 +44,10 @@ test "a text that's blank or has other placeholders is refused" {
   expect message.status is :stale
 }
 
+test "a direction mark that's left over from a deleted text isn't a translation" {
+  expect translated("Save", "\u{200f}", "Save").status is :faulty
+}
+
 test "only a message that's waiting can be deferred" {
   var waiting = translated("a", "x", "b"), approved = translated("a", "x", "a")
   waiting.defer()
