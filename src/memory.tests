@@ -32,3 +32,8 @@ test "a translation that's blank or of unknown wording isn't offered" {
   review = review_of(`{"a": "Open"}`, `{"c": "Open"}`, `{"a": " ", "b": "Ouvrir"}`)
   expect offered(Memory.new(review), review, 0).is_empty()
 }
+
+test "a translation that can't be seen isn't offered" {
+  review = review_of(`{"a": "Open"}`, `{"c": "Open"}`, `{"a": "\u2067\u00ad\u2069"}`)
+  expect offered(Memory.new(review), review, 0).is_empty()
+}

@@ -1,3 +1,5 @@
+import unicode
+
 fn translated(old_source: Text?, text: Str, source: Str) -> Message {
   Message.new("id", source, [Translation { source: old_source, text }])
 }
@@ -46,6 +48,15 @@ test "a text that's blank or has other placeholders is refused" {
 
 test "a direction mark that's left over from a deleted text isn't a translation" {
   expect translated("Save", "\u{200f}", "Save").status is :faulty
+}
+
+test "no invisible character is a translation, but any may be part of one" {
+  for code in 0..=0x10ffff {
+    char = Char.of(u32(code)) else continue
+    if unicode.is_default_ignorable(char) or unicode.category(char) is :control | :space_separator {
+      expect refusal("Save", "{char} {char}") == :blank and refusal("Save", "{char}…") is none
+    }
+  }
 }
 
 test "only a message that's waiting can be deferred" {
