@@ -1,4 +1,5 @@
 // The translation memory: finds the earlier translations in a review that could be borrowed.
+import ./invisible { is_blank }
 import ./message { Translation, is_current_for }
 import ./review { Review }
 import ./similarity { Index }
@@ -47,7 +48,7 @@ fn add_wordings(edit index: Index, history: [Translation]) {
 // The translation at `at` isn't blank, and she didn't go on to correct it.
 spec fn is_standing(history: [Translation], at: Int) -> Bool {
   0 <= at < history.size
-    and not history[at].text.is_blank()
+    and not is_blank(history[at].text)
     and every later in at + 1..history.size { history[later].source != history[at].source }
 }
 
@@ -161,7 +162,7 @@ fn add_history(edit earlier: List<Earlier>, id: Str, history: [Translation]) {
   for at, translation in reverse history {
     source = translation.source else continue
     is_corrected = history[at + 1..].any(later => later.source == source)
-    if is_corrected or translation.text.is_blank() { continue }
+    if is_corrected or is_blank(translation.text) { continue }
     earlier.push(Earlier { id, source, text: translation.text })
   }
 }

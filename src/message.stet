@@ -1,5 +1,6 @@
 // One message of the new release, and the rules for approving its translation.
 import json { Json }
+import ./invisible { is_blank }
 import ./placeholders
 import ./words
 
@@ -41,14 +42,14 @@ pub spec fn is_current_for(history: [Translation], wording: Str) -> Bool {
 }
 
 pub spec fn can_approve(source: Str, text: Str) -> Bool {
-  placeholders.are_same(source, text) and (source.is_blank() or not text.is_blank())
+  placeholders.are_same(source, text) and (is_blank(source) or not is_blank(text))
 }
 
 // Returns none if `text` can be approved as the translation of `source`.
 pub fn refusal(source: Str, text: Str) -> Refusal? {
   claim (result is none) == can_approve(source, text)
 
-  if text.is_blank() and not source.is_blank() { return :blank }
+  if is_blank(text) and not is_blank(source) { return :blank }
   :mismatch(try placeholders.compare(source, text))
 }
 
