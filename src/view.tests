@@ -46,6 +46,11 @@ test "the first stale message is shown, with its changed words highlighted" {
   expect underlined(desk.frame_after("")) == ["14", "30", "14"]
 }
 
+test "a wording that has only gained a zero-width space shows where" {
+  var desk = Desk(review_of(`{"a": "Save"}`, `{"a": "Save\u200b"}`, `{"a": "Enregistrer"}`))
+  expect underlined(desk.frame_after("")) == ["‹U+200B›"]
+}
+
 test "the arrows move through the queue, which ends with what's approved" {
   var desk = Desk(french_review())
   expect desk.press(down.repeat(3)).contains("delete (untranslated)")
