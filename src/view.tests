@@ -1,4 +1,5 @@
 // A Session runs the view with no terminal.
+import unicode
 import ./catalog { Catalog }
 import ./review { Review }
 import ./samples { french_review, review_of }
@@ -49,6 +50,19 @@ test "the first stale message is shown, with its changed words highlighted" {
 test "a wording that has only gained a zero-width space shows where" {
   var desk = Desk(review_of(`{"a": "Save"}`, `{"a": "Save\u200b"}`, `{"a": "Enregistrer"}`))
   expect underlined(desk.frame_after("")) == ["‹U+200B›"]
+}
+
+test "the screen marks any space, control or format character that's added or removed" {
+  for code in 0..=0xffff {
+    char = Char.of(u32(code)) else continue
+    if not char.is_space() and unicode.category(char) is not :control | :format { continue }
+    changes = highlight.changes("{char}Save it", "Save it{char}")
+    for runs in [changes.before, changes.after] {
+      var session = ui.Session.new((40, 3))
+      frame = session.render((edit provider) => with ui.View = edit provider { field("", runs) })
+      expect (code, underlined(frame).is_empty()) == (code, false)
+    }
+  }
 }
 
 test "the arrows move through the queue, which ends with what's approved" {
