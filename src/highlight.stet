@@ -1,8 +1,9 @@
 // Styles the words that differ between two wordings.
 import diff
+import unicode
 import extra/tui { Run, Style }
 
-// Both are underlined, so that they show without color, and so that a changed space does.
+// Both are underlined, so that they show without color.
 const removed = Style { color: :red, underline: true }
 const added = Style { color: :green, bold: true, underline: true }
 
@@ -24,5 +25,14 @@ pub fn changes(before: Str, after: Str) -> Changes {
   runs
 }
 
-// A line break has no cell to underline, so it gets a mark.
-fn changed_run(text: Str, style: Style) -> Run { Run { text: text.replace("\n", "↵\n"), style } }
+// What has no cell to underline gets a mark. Even a space has none, at the end of a row.
+fn changed_run(text: Str, style: Style) -> Run {
+  if text.bytes.all(byte => byte == ' ') { return Run { text: "␣".repeat(text.size), style } }
+  Run { text: unicode.graphemes(text).map(grapheme => made_visible(grapheme)).join(""), style }
+}
+
+fn made_visible(grapheme: Str) -> Text {
+  if grapheme is "\n" | "\r\n" | "\u{2028}" | "\u{2029}" { return "↵\n" }
+  if unicode.display_width(grapheme) > 0 { return grapheme }
+  grapheme.char_list().map(char => "‹U+{Int(char).hex(4).upper_ascii()}›").join("")
+}

@@ -8,7 +8,7 @@ test "only the words that changed are marked" {
 }
 
 test "a change of spacing is marked" {
-  expect marked(changes("Save", "Save ").after) == [" "]
+  expect marked(changes("Save", "Save ").after) == ["␣"]
   expect marked(changes("Save\n", "Save").before) == ["↵\n"]
 }
 

@@ -1,12 +1,9 @@
-// Characters that leave nothing to see.
+// Texts that leave nothing to see.
 import unicode
 
-// It takes no room, like a soft hyphen, a joiner or a mark that sets the direction of text.
-pub fn is_zero_width(char: Char) -> Bool { unicode.is_default_ignorable(char) }
+// `Str.is_blank` doesn't know soft hyphens, or the marks that set the direction of text.
+pub fn is_blank(text: Str) -> Bool { text.chars.all(is_invisible) }
 
-// `Str.is_blank` knows only a few of the zero-width characters.
-pub fn is_blank(text: Str) -> Bool {
-  text.chars.all(
-    char => char.is_space() or is_zero_width(char) or unicode.category(char) is :control
-  )
+fn is_invisible(char: Char) -> Bool {
+  char.is_space() or unicode.is_default_ignorable(char) or unicode.category(char) is :control
 }
