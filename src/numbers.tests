@@ -49,6 +49,11 @@ test "a number is left alone if there's any doubt" {
   expect carry(before, after, translation) == :unclear
 }
 
+test "a changed unit or currency stops a carry, even if it doesn't touch the number" {
+  expect carry("Up to <b>10</b> MB", "Up to <b>2</b> GB", "Jusqu'à <b>10</b> Mo") == :unclear
+  expect carry("Pay $ 5 now", "Pay € 6 now", "Payez 5 $") == :unclear
+}
+
 test "a carry never makes a placeholder out of text" {
   (before, after) = ("1,000 files", "500 files")
   expect carry(before, after, each(`{1 000} fichiers`, "%(1,000)s")) == :unclear
