@@ -54,6 +54,29 @@ test "a changed unit or currency stops a carry, even if it doesn't touch the num
   expect carry("Pay $ 5 now", "Pay € 6 now", "Payez 5 $") == :unclear
 }
 
+table Wrapper | opening: Str      | closing: Str {
+  tag         | "<b>"             | "</b>"
+  link        | `<a class="big">` | "</a>"
+  emphasis    | "**"              | "**"
+  brackets    | "("               | ")"
+  quotes      | "“"               | "”"
+  or_more     | ""                | "+"
+  spaces      | " "               | "\u{a0}"
+}
+
+test "however a number is wrapped, it's carried just if its currency and unit stay" (
+  wrappers: List<Wrapper>,
+) {
+  var slot = "#"
+  for wrapper in wrappers { slot = "{wrapper.opening}{slot}{wrapper.closing}" }
+  (was, now) = (slot.replace("#", "5"), slot.replace("#", "6"))
+  (sign, other_sign) = each(("$", "€"), ("USD ", "EUR "), ("−", ""))
+  before = "Pay {sign}{was} monthly from now"
+  expect carried(before, "Only {sign}{now} monthly", "Payez {was}") == "Payez {now}"
+  expect carry(before, "Pay {sign}{now} yearly from now", "Payez {was}") == :unclear
+  expect carry(before, "Pay {other_sign}{now} monthly from now", "Payez {was}") == :unclear
+}
+
 test "a carry never makes a placeholder out of text" {
   (before, after) = ("1,000 files", "500 files")
   expect carry(before, after, each(`{1 000} fichiers`, "%(1,000)s")) == :unclear
