@@ -1,6 +1,7 @@
 // Carries a number that changed in the source over to a translation, where that's unambiguous.
 import unicode
 import ./placeholders
+import ./units
 import ./words
 
 // A number that changed, as the two wordings spell it.
@@ -15,7 +16,6 @@ pub type Carry =
 type Number { start: Size, end: Size, spelling: Str, groups: List<Str>, separators: List<Str> }
 
 const digits = ascii_set("0123456789")
-const sentence_marks = ascii_set(".,;:!?")
 const separating_marks = [".", ",", ":", "/", "'", "’"]
 const separating_spaces = [" ", "\u{a0}", "\u{2009}", "\u{202f}"]
 
@@ -91,21 +91,21 @@ fn exact_labels(text: Str) -> List<Str> {
   parts.map(markup => text[markup.start..markup.end]).filter(part => part.has('='))
 }
 
-// Returns the text that says what the numbers mean: any sign or currency that touches the first,
-// all that's between them, and the word after the last, which may be its unit. If two wordings
-// agree on that, their numbers correspond in order.
-fn setting(text: Str, numbers: [Number]) -> List<Str> {
+// Returns the text that says what the numbers mean: whatever touches the first, its sign or
+// currency, all that's between them, and the word after the last, which may be its unit. If two
+// wordings agree on that, their numbers correspond in order.
+fn setting(text: Str, numbers: [Number]) -> List<Text> {
   require not numbers.is_empty()
 
-  (_, prefix) = unicode.split_suffix_where(text[..numbers[0].start], char => not char.is_space())
-  var parts: List<Str> = [prefix]
+  lead = text[..numbers[0].start]
+  (_, prefix) = unicode.split_suffix_where(lead, char => not char.is_space())
+  var parts: List<Text> = [prefix, units.trailing_currency(lead)]
   for index in 1..numbers.size {
     parts.push(text[numbers[index - 1].end..numbers[index].start])
   }
 
   rest = text[numbers[numbers.size - 1].end..]
-  parts.push((unicode.words(rest).first() else "").trim_chars(sentence_marks))
-  parts
+  parts + [units.first_word(rest), units.leading_unit(rest)]
 }
 
 // Returns the position of the number that has the digits of `wanted`, if there's just one.

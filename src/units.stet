@@ -1,0 +1,41 @@
+// Finds the currency and the unit of a number, past any tags, marks and spaces that it's wrapped
+// in.
+import unicode
+
+const sentence_marks = ascii_set(".,;:!?")
+
+// Returns the sign or currency that `text` ends with, or "" if it ends with anything else.
+pub fn trailing_currency(text: Str) -> Text {
+  plain = without_tags(text)
+  word = unwrapped(unicode.words(unwrapped(plain)).last() else "")
+  is_code = word.size == 3 and word.bytes.all(byte => byte is 'A'..='Z')
+  if is_code or word.chars.any(is_currency) or word is "-" | "−" { word } else { "" }
+}
+
+// Returns the word that `text` starts with, or "" if the sentence ends first.
+pub fn leading_unit(text: Str) -> Text { first_word(unwrapped(without_tags(text))) }
+
+pub fn first_word(text: Str) -> Str {
+  (unicode.words(text).first() else "").trim_chars(sentence_marks)
+}
+
+fn is_currency(char: Char) -> Bool { unicode.category(char) is :currency_symbol }
+
+fn unwrapped(text: Str) -> Str { unicode.trim_where(text, is_wrapping) }
+
+fn is_wrapping(char: Char) -> Bool {
+  char.is_space()
+    or char is '*' | '_' | '~' | '`' | '+' | '"' | '\''
+    or unicode.category(char) is :open_punctuation | :close_punctuation | :initial_punctuation
+      | :final_punctuation
+}
+
+fn without_tags(text: Str) -> Text {
+  var plain = "", rest = text
+  while rest.cut('<') is (before, some(tag)) and tag.cut('>') is (_, some(after)) {
+    plain.add("{before} ")
+    rest = after
+  }
+
+  plain + rest
+}
