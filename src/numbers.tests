@@ -77,6 +77,14 @@ test "however a number is wrapped, it's carried just if its currency and unit st
   expect carry(before, "Pay {other_sign}{now} monthly from now", "Payez {was}") == :unclear
 }
 
+test "digits that only look like the changed number are left alone" {
+  (before, after, translation) = each(
+    ("%s sent 2 files to %s", "%s sent 3 files to %s", "%2$s a reçu deux fichiers de %1$s"),
+    ("Get 3 songs", "Get 4 songs", "Recevez trois MP3"),
+  )
+  expect carry(before, after, translation) == :unclear
+}
+
 test "a carry never makes a placeholder out of text" {
   (before, after) = ("1,000 files", "500 files")
   expect carry(before, after, each(`{1 000} fichiers`, "%(1,000)s")) == :unclear
