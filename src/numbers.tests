@@ -85,6 +85,19 @@ test "digits that only look like the changed number are left alone" {
   expect carry(before, after, translation) == :unclear
 }
 
+test "an amount is carried only to an amount, and a code only to a code" (from: u8, step: Value) {
+  amount = each("#", "#h", "%#", "%#'si", "#% off", "最大#件", "($#)")
+  code = each("MP#", "<h#>", "%#$s", "%.#f", "%-#d", "%1$#d")
+  was = [amount, code].map(text => text.replace("#", "{Int(from) + 2}"))
+  now = [amount, code].map(text => text.replace("#", "{Int(from) + 2 + step}"))
+  for source in 0..2 {
+    for target in 0..2 {
+      expect carried(was[source], now[source], was[target])
+        == if source == target { now[target] } else { none }
+    }
+  }
+}
+
 test "a carry never makes a placeholder out of text" {
   (before, after) = ("1,000 files", "500 files")
   expect carry(before, after, each(`{1 000} fichiers`, "%(1,000)s")) == :unclear
