@@ -15,7 +15,11 @@ pub type Carry =
 // In "1,250.5", the groups are 1, 250 and 5. Languages agree on those, but not on the separators.
 type Number { start: Size, end: Size, spelling: Str, groups: List<Str>, separators: List<Str> }
 
+// What digits are there for, as in "2 files", "MP3" and "%2$s".
+type Role = amount | in_name | in_printf
+
 const digits = ascii_set("0123456789")
+const printf_options = ascii_set("0123456789$.+-#")
 const separating_marks = [".", ",", ":", "/", "'", "’"]
 const separating_spaces = [" ", "\u{a0}", "\u{2009}", "\u{202f}"]
 
@@ -74,6 +78,7 @@ pub fn carry(before: Str, after: Str, translation: Str) -> Carry {
     if from.spelling == to.spelling { continue }
     if find_only(olds, from) is none { return :unclear }
     target = find_only(translated, from) else return :unclear
+    if role(translation, translated[target]) != role(before, from) { return :unclear }
     spellings[target] = respell(from, to, translated[target]) else return :unclear
     changes.push(Change { from: from.spelling, to: to.spelling })
   }
@@ -106,6 +111,15 @@ fn setting(text: Str, numbers: [Number]) -> List<Text> {
 
   rest = text[numbers[numbers.size - 1].end..]
   parts + [units.first_word(rest), units.leading_unit(rest)]
+}
+
+fn role(text: Str, number: Number) -> Role {
+  lead = text[..number.start]
+  if lead.bytes.last() is some(byte) and byte.is_letter() { return :in_name }
+  is_printf = lead.trim_chars(printf_options).ends_with("%")
+    and text.get(number.end) is some(next)
+    and (next.is_letter() or next == '$')
+  if is_printf { :in_printf } else { :amount }
 }
 
 // Returns the position of the number that has the digits of `wanted`, if there's just one.
