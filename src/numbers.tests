@@ -98,6 +98,10 @@ test "an amount is carried only to an amount, and a code only to a code" (from: 
   }
 }
 
+test "a date isn't carried if its day can't be told from its month" {
+  expect carry("From 1/1/2026", "From 3/1/2026", "Dès le 1/1/2026") == :unclear
+}
+
 test "a carry never makes a placeholder out of text" {
   (before, after) = ("1,000 files", "500 files")
   expect carry(before, after, each(`{1 000} fichiers`, "%(1,000)s")) == :unclear
