@@ -102,6 +102,26 @@ test "a date isn't carried if its day can't be told from its month" {
   expect carry("From 1/1/2026", "From 3/1/2026", "Dès le 1/1/2026") == :unclear
 }
 
+test "a date that's carried is right, whichever of day and month she puts first" {
+  (month, day, new_month, new_day) = (each(1..=3), each(1..=3), each(1..=3), each(1..=3))
+  (mark, is_day_first) = (each("/", "."), each(false, true))
+  written = [[month, day, 2026], [new_month, new_day, 2027]].map(date => {
+    (first, second) = if is_day_first { (date[1], date[0]) } else { (date[0], date[1]) }
+    "{first}{mark}{second}{mark}{date[2]}"
+  })
+
+  source_mark = each("/", ".")
+  before = "{month}/{day}/2026".replace("/", source_mark)
+  found = carried(before, "{new_month}/{new_day}/2027".replace("/", source_mark), written[0])
+  is_clear = if month == day { new_month == new_day } else { not is_day_first }
+  expect found == if is_clear { written[1] } else { none }
+}
+
+test "equal groups of an amount are carried, since their order is fixed" {
+  expect carried("1,000,000 files", "2,500,000 files", "1.000.000") == "2.500.000"
+  expect carried("5.5 GB", "5.6 GB", "5,5 Go") == "5,6 Go"
+}
+
 test "a carry never makes a placeholder out of text" {
   (before, after) = ("1,000 files", "500 files")
   expect carry(before, after, each(`{1 000} fichiers`, "%(1,000)s")) == :unclear
