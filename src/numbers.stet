@@ -79,6 +79,7 @@ pub fn carry(before: Str, after: Str, translation: Str) -> Carry {
     if find_only(olds, from) is none { return :unclear }
     target = find_only(translated, from) else return :unclear
     if role(translation, translated[target]) != role(before, from) { return :unclear }
+    if from.may_be_date() and not keeps_equal_groups(from, to) { return :unclear }
     spellings[target] = respell(from, to, translated[target]) else return :unclear
     changes.push(Change { from: from.spelling, to: to.spelling })
   }
@@ -120,6 +121,20 @@ fn role(text: Str, number: Number) -> Role {
     and text.get(number.end) is some(next)
     and (next.is_letter() or next == '$')
   if is_printf { :in_printf } else { :amount }
+}
+
+fn Number.may_be_date(self) -> Bool {
+  @separators.has("/") or (@separators == [".", "."] and @groups[1].size <= 2)
+}
+
+// A translation of 1/1 doesn't show whether she puts the day or the month first. That doesn't
+// matter as long as they stay equal.
+fn keeps_equal_groups(from: Number, to: Number) -> Bool {
+  every at, group in from.groups {
+    every other in 0..at {
+      from.groups[other] != group or to.groups.get(other) == to.groups.get(at)
+    }
+  }
 }
 
 // Returns the position of the number that has the digits of `wanted`, if there's just one.
