@@ -122,6 +122,10 @@ test "equal groups of an amount are carried, since their order is fixed" {
   expect carried("5.5 GB", "5.6 GB", "5,5 Go") == "5,6 Go"
 }
 
+test "it's all or nothing, even if one of the numbers is in full-width digits" {
+  expect carry("５ cats and 3 dogs", "６ cats and 4 dogs", "5 chats et 3 chiens") == :unclear
+}
+
 test "a carry never makes a placeholder out of text" {
   (before, after) = ("1,000 files", "500 files")
   expect carry(before, after, each(`{1 000} fichiers`, "%(1,000)s")) == :unclear
