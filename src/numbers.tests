@@ -126,6 +126,15 @@ test "it's all or nothing, even if one of the numbers is in full-width digits" {
   expect carry("５ cats and 3 dogs", "６ cats and 4 dogs", "5 chats et 3 chiens") == :unclear
 }
 
+test "a number in another script stops a carry just if it changed, or could be the one" {
+  script = each("٠١٢٣", "۰۱۲۳", "०१२३", "０１２３").char_list()
+  (was, now, hers) = (each(1..=3), each(1..=3), each(1..=3))
+  (before, after) = ("{script[was]} cats, 2 dogs", "{script[now]} cats, 7 dogs")
+  is_clear = was == now and was != 2 and hers != 2
+  expect carried(before, after, "2 et {script[hers]}")
+    == if is_clear { "7 et {script[hers]}" } else { none }
+}
+
 test "a carry never makes a placeholder out of text" {
   (before, after) = ("1,000 files", "500 files")
   expect carry(before, after, each(`{1 000} fichiers`, "%(1,000)s")) == :unclear
