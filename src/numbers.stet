@@ -65,6 +65,10 @@ pub fn carry(before: Str, after: Str, translation: Str) -> Carry {
   if setting(before, olds) != setting(after, news) { return :unclear }
   if exact_labels(before) != exact_labels(after) { return :unclear }
 
+  // A number in another script is never carried, so it mustn't change or be the one that did.
+  others = [other_digits(before), other_digits(translation)]
+  if others[0] != other_digits(after) { return :unclear }
+
   translated = find_numbers(translation)
   var changes = List<Change>(), spellings: List<Text> = translated.map(number => number.spelling)
   for index, from in olds {
@@ -77,6 +81,7 @@ pub fn carry(before: Str, after: Str, translation: Str) -> Carry {
     to = news[index]
     if from.spelling == to.spelling { continue }
     if find_only(olds, from) is none { return :unclear }
+    if others.any(found => found.contains(from.groups.join(""))) { return :unclear }
     target = find_only(translated, from) else return :unclear
     if role(translation, translated[target]) != role(before, from) { return :unclear }
     if from.may_be_date() and not keeps_equal_groups(from, to) { return :unclear }
@@ -95,6 +100,16 @@ fn exact_labels(text: Str) -> List<Str> {
   if not text.has('=') { return [] }
   parts = placeholders.find_markup(text).filter(markup => markup.placeholder is none)
   parts.map(markup => text[markup.start..markup.end]).filter(part => part.has('='))
+}
+
+// Returns the digits of other scripts that `text` has, written as 0 to 9.
+fn other_digits(text: Str) -> Text {
+  var found = ""
+  for char in text.chars {
+    if char > '9' and unicode.digit_value(char) is some(value) { found.add_int(value) }
+  }
+
+  found
 }
 
 // Returns the text that says what the numbers mean: whatever touches the first, its sign or
