@@ -9,6 +9,11 @@ test "a format isn't part of a placeholder's name" {
     == [`{a}`, `{b}`, `{c}`, `{{d}}`, "%(e)f"]
 }
 
+test "a name may have an index, and a printf letter a length" {
+  expect compare(`Hi {user[name]}`, "Salut")?.missing == [`{user[name]}`]
+  expect compare("%(n)ld", "%(n)l")?.missing == ["%(n)d"]
+}
+
 test "other braces and percent signs are just text" {
   text = each("", `{`, `}`, `{}`, `{two words}`, `{open`, `{a:{`, "50% (or so)", "%(a)", "%%(a)s")
   expect names(text).is_empty()
