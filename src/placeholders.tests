@@ -14,6 +14,20 @@ test "a name may have an index, and a printf letter a length" {
   expect compare("%(n)ld", "%(n)l")?.missing == ["%(n)d"]
 }
 
+test "Python's fields are found with any attributes, indexes, options and lengths" {
+  (first, second) = (each("", ".b", "[0]", "[key]"), each("", ".b", "[0]", "[key]"))
+  field = "{each("a", "0")}{first}{second}"
+  expect names("\{{field}{each("", "!r", ":>5")}}") == ["\{{field}}"]
+
+  for options in ["", "-5", "#010.2"] {
+    for length in ["", "h", "l", "L"] {
+      for letter in "diouxXeEfFgGcrsa".chars {
+        expect names("%(a){options}{length}{letter}") == ["%(a){letter}"]
+      }
+    }
+  }
+}
+
 test "other braces and percent signs are just text" {
   text = each("", `{`, `}`, `{}`, `{two words}`, `{open`, `{a:{`, "50% (or so)", "%(a)", "%%(a)s")
   expect names(text).is_empty()
