@@ -19,7 +19,7 @@ type Scan { markup: List<Markup>, unclosed: List<Open> }
 const spaces = ascii_set(" \t\r\n")
 const braces = ascii_set("\{}")
 const markup_signs = ascii_set("\{}%")
-const printf_options = ascii_set("0123456789.+-#")
+const printf_options = ascii_set("0123456789.+-#hlL")
 const choice_kinds = ["plural", "select", "selectordinal"]
 
 // Returns the markup in `text`, in order.
@@ -252,7 +252,7 @@ fn end_of_name(text: Str, start: Size) -> Size {
 }
 
 fn is_name_byte(byte: u8) -> Bool {
-  byte.is_letter() or byte.is_digit() or byte is '_' | '.' | '-' or byte >= 0x80
+  byte.is_letter() or byte.is_digit() or byte is '_' | '.' | '-' | '[' | ']' or byte >= 0x80
 }
 
 // Returns each placeholder in `text` once. A choice that isn't closed gets a name of its own, so

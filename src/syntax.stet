@@ -2,7 +2,7 @@
 // a text, and none calls the scanner's code.
 
 const spaces = ascii_set(" \t\r\n")
-const printf_options = ascii_set("0123456789.+-#")
+const printf_options = ascii_set("0123456789.+-#hlL")
 
 pub spec fn byte_is(text: [u8], at: Int, byte: u8) -> Bool {
   0 <= at < text.size and text[at] == byte
@@ -11,7 +11,7 @@ pub spec fn byte_is(text: [u8], at: Int, byte: u8) -> Bool {
 spec fn is_letter(byte: u8) -> Bool { byte is 'a'..='z' | 'A'..='Z' }
 
 pub spec fn is_in_name(byte: u8) -> Bool {
-  is_letter(byte) or byte is '0'..='9' | '_' | '.' | '-' or byte >= 0x80
+  is_letter(byte) or byte is '0'..='9' | '_' | '.' | '-' | '[' | ']' or byte >= 0x80
 }
 
 // Where the name that starts at `at` ends.
