@@ -99,6 +99,11 @@ test "a choice that isn't closed is refused, even if its arms or its source hide
   expect compare("Files", `{n, plural, other {pliki`) == unclosed
 }
 
+test "a plural that has lost a comma, or had its keyword translated, is refused" {
+  broken = each(`{n, plural other {# fichiers}`, `{n, pluriel, other {# fichiers}}`)
+  expect compare(`{n, plural, other {# files}}`, broken) is not none
+}
+
 table Name | text: Str {
   plain    | "n"
   capital  | "N"
