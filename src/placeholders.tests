@@ -173,3 +173,17 @@ test "the placeholders that are found are just those that were written" (parts: 
   text = write(parts, edit written)
   expect Set.of(names(text)) == written
 }
+
+test "a choice is refused if its opening is damaged, whatever its arms hold" (
+  kind: Kind,
+  arm: List<Part>,
+) {
+  var written = Set<Text>()
+  arms = "other \{# {write(arm, edit written, true)}}"
+  damaged = each(", {kind.name}", ", {kind.name}s,", ": {kind.name},", ", {kind.name}，")
+  expect compare("\{n, {kind.name}, {arms}}", "\{n{damaged} {arms}{each("}", "")}") is not none
+}
+
+test "a format may take its width from an unnamed field" {
+  expect names(`{total:{}} {a}`) == [`{total}`, `{a}`] and names(`{total:{}`).is_empty()
+}
