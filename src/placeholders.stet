@@ -135,9 +135,19 @@ fn read_markup(text: Str, start: Size, edit open: List<Open>) -> Markup? {
 
   if read_braced(text, start, "\{\{", "}}") is some(markup) { return markup }
   if read_braced(text, start, "\{", "}") is some(markup) { return markup }
-  (name, end) = try read_format_opening(text, start)
+  (name, end) = read_format_opening(text, start) else return read_stray(text, start, edit open)
   open.push(Open { placeholder: "\{{name}}", place: :in_format })
   Markup { start, end }
+}
+
+// Reads a `{` that starts no placeholder. That's just text, except in a format, where it may only
+// be the unnamed field `{}`. Any other is likely to be an arm of a choice whose opening is damaged.
+fn read_stray(text: Str, start: Size, edit open: List<Open>) -> Markup? {
+  if open.last()?.place != :in_format { return none }
+  if text.get(start + 1) == '}' { return Markup { start, end: start + 2 } }
+  edit format = open[open.size - 1]
+  format.placeholder = "malformed {format.placeholder.trim_prefix("malformed ")}"
+  none
 }
 
 // Reads the next arm's label and opening brace, or else the end of the innermost choice.
