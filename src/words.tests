@@ -14,3 +14,7 @@ test "a message's words are just those of its pieces" (pieces: List<Piece>) {
   message = pieces.map(piece => piece.text).join(each(" ", "\n", "\u{a0}", " / "))
   expect split(message) == pieces.flat_map(piece => piece.words.words().list())
 }
+
+test "a long-vowel mark isn't part of the Latin word after it" {
+  expect split("ユーザーID") == ["ユ", "ー", "ザ", "ー", "ID"]
+}
