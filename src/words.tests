@@ -15,6 +15,15 @@ test "a message's words are just those of its pieces" (pieces: List<Piece>) {
   expect split(message) == pieces.flat_map(piece => piece.words.words().list())
 }
 
+test "every kana is a word of its own, at full or half width" {
+  for (first, last) in [(0x3041, 0x30ff), (0xff66, 0xff9d)] {
+    for code in first..=last {
+      kana = Char.of(u32(code)) else panic("these aren't surrogates")
+      if unicode.is_letter(kana) { expect split("A{kana}1") == ["A", "{kana}", "1"] }
+    }
+  }
+}
+
 test "a long-vowel mark isn't part of the Latin word after it" {
   expect split("ユーザーID") == ["ユ", "ー", "ザ", "ー", "ID"]
 }
