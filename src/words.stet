@@ -73,8 +73,11 @@ fn first_char(text: Str) -> Char? { text.bytes.decode_char(0)?.0 }
 
 fn is_word_char(char: Char) -> Bool { unicode.is_letter(char) or unicode.is_digit(char) }
 
-// Chinese and Japanese have no spaces, and translators count them by the character.
-fn stands_alone(char: Char) -> Bool { unicode.script(char) is :han | :hiragana | :katakana }
+// Chinese and Japanese have no spaces, and translators count them by the character. The long-vowel
+// marks belong to no one script.
+fn stands_alone(char: Char) -> Bool {
+  unicode.script(char) is :han | :hiragana | :katakana or char is 'ー' | 'ｰ'
+}
 
 // Whether `mark` is inside a word, as in "don't" and "1,000.50".
 fn joins(previous: Str, mark: Char, next: Char?) -> Bool {
