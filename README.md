@@ -41,7 +41,7 @@ Each of these holds for any input, if the call returns. That nothing panics is o
 has them and isn't blank can be approved. The scanner finds just the placeholders that are written,
 as src/syntax.stet defines them, in any text that has no choice (`plural`, `select` or
 `selectordinal`) and no format with a `{` or `%(` inside. In a text that has one, finding them is
-only tested.
+only tested. So is which characters count as blank.
 
 **Approvals.** A message is approved only if its latest translation is recorded as made for its
 present wording, byte for byte. A loaded translation keeps the wording that the saved file gives it,
@@ -57,10 +57,11 @@ translations, with the wording that it was for, and they're brought up to date a
 decision. Which approximate matches are offered, and their order, is only tested.
 
 **Numbers.** If numbers are carried, each one that changed is the only one with its digits in the
-earlier wording and in the translation. It gets the new digits with the translation's separators,
-and every other byte stays. That the placeholders stay the same is checked on every carry, which is
-given up if they don't. It's only tested where one number ends and the next begins, that a changed
-unit, sign or label stops a carry, and that a clear case is carried at all.
+earlier wording and in the translation, of those that are written in 0 to 9. It gets the new digits
+with the translation's separators, and every other byte stays. That the named placeholders stay the
+same is checked on every carry, which is given up if they don't. It's only tested where one number
+ends and the next begins, that a clear case is carried at all, and that a carry is stopped by a
+changed unit, sign or label, an unclear date, a code such as `MP3`, or digits of another script.
 
 **Words waiting.** The review has every message of the new source, and the count, which is the one
 that's saved, is the total for all that aren't approved, deferred or not. Splitting a text into
@@ -78,6 +79,6 @@ That a save leaves alone a file that isn't this session's review is checked on e
 
 ## What's only tested
 Besides what's named above: the highlighting, the screen and its keys, the command line, and reading
-the catalogs. A model follows three messages through many releases, while all three files change.
-The tests also include a failing disk, a power cut, two sessions on one file and a release of 50,000
-messages.
+each catalog from the right file. A model follows three messages through many releases, while all
+three files change. The tests also include a failing disk, a power cut, two sessions on one file and
+a release of 50,000 messages.

@@ -1,5 +1,4 @@
-// Finds the currency and the unit of a number, past any tags, marks and spaces that it's wrapped
-// in.
+// Finds the currency and the unit of a number, past any tags, marks and spaces around it.
 import unicode
 
 const sentence_marks = ascii_set(".,;:!?")
