@@ -161,6 +161,40 @@ test "a suggestion says what's wrong with it, and is checked like any edit" {
   expect desk.press("1\r").contains("Not approved.") and desk.approved("a") is none
 }
 
+fn catalog_with(text: Str) -> Catalog { Map.of_pairs([("a", copy text)]) }
+
+fn stale_desk(source: Str) -> Desk {
+  Desk(Review.new(catalog_with("Earlier"), catalog_with(source), catalog_with("Avant")))
+}
+
+// Types a translation of `source`, and presses Enter. Returns "Approved", or else why it wasn't.
+fn verdict(source: Str, text: Str) -> Text {
+  var desk = stale_desk(source)
+  screen = desk.press("e{clear_line}{text}\r")
+  if desk.approved("a") == text { return "Approved" }
+  some(:problem(notice)) = desk.app.notice else panic("she wasn't told")
+  expect desk.app.draft == text and screen.words().list().join(" ").contains(notice)
+  notice.trim_prefix("Not approved. ")
+}
+
+test "a name after a dollar sign or a dash is a placeholder, and isn't a word" {
+  expect stale_desk(each(`Hi {$name}`, `Hi {{- name}}`)).app.review.words_waiting() == 1
+  expect verdict(`Hi {$name}`, "Salut") == `Missing: {$name}.`
+  expect verdict(`Hi {$name}`, `Salut {name}`) == `Missing: {$name}. Not in the source: {name}.`
+  expect verdict(`Hi {$name}`, `Salut { $name }`) == "Approved"
+  expect verdict(`Hi {{- name}}`, "Salut") == `Missing: {{-name}}.`
+  expect verdict(`Hi {{- name}}`, `Salut {{name}}`)
+    == `Missing: {{-name}}. Not in the source: {{name}}.`
+  expect verdict(`Hi {{- name}}`, `Salut {{-name}}`) == "Approved"
+}
+
+test "three braces aren't two, and an arm's own brace isn't one of them" {
+  expect verdict(`Hi {{{name}}}`, `Salut {{name}}`)
+    == `Missing: {{{name}}}. Not in the source: {{name}}.`
+  expect verdict(`Hi {{{name}}}`, `Salut {{{name}}}`) == "Approved"
+  expect verdict(`{g, select, other {{name}}}`, `{g, select, other {à {name}}}`) == "Approved"
+}
+
 // This doesn't use the program's own scanner. The sample has just these two placeholders.
 fn has_same_placeholders(source: Str, text: Str) -> Bool {
   [`{name}`, `{user}`].all(name => source.contains(name) == text.contains(name))
