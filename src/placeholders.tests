@@ -67,6 +67,8 @@ table Fragment | text: Str {
   comma        | ","
   space        | " "
   percent      | "%"
+  dollar       | "$"
+  dash         | "-"
   printf       | "%(a)"
   choice       | `{n, plural,`
 }
@@ -128,12 +130,25 @@ table Format | text: Str {
   conversion | "!r"
 }
 
+table Style | opening: Str | sign: Str | closing: Str {
+  single    | `{`          | ""        | `}`
+  variable  | `{`          | "$"       | `}`
+  doubled   | `{{`         | ""        | `}}`
+  unescaped | `{{`         | "-"       | `}}`
+  tripled   | `{{{`        | ""        | `}}}`
+}
+
+fn Style.write(self, name: Name, is_spaced: Bool = false, format: Format = :bare) -> Text {
+  gap = " ".repeat(Int(is_spaced))
+  "{@opening}{gap}{@sign}{gap}{name.text}{gap}{format.text}{@closing}"
+}
+
 type Kind = plural | select | selectordinal
 
 // A message's parts, whose placeholders are known without scanning it.
 type Part =
   | prose(Prose)
-  | braced(Name, Format, is_doubled: Bool, is_spaced: Bool)
+  | braced(Name, Format, Style, is_spaced: Bool)
   | printf(Name, is_number: Bool)
   | nested_format(Name, List<Part>)
   | choice(Name, Kind, first: List<Part>, other: List<Part>)
@@ -145,10 +160,8 @@ fn write(parts: [Part], edit written: Set<Text>, is_nested: Bool = false) -> Tex
     (piece, placeholder): (Text, Text?) = match part {
       // Inside another placeholder, a brace can't be just text.
       :prose(prose) => (if is_nested and prose is :not_named { "%s " } else { prose.text }, none)
-      :braced(name, format, is_doubled, is_spaced) => {
-        count = if is_doubled { 2 } else { 1 }
-        (opening, closing, gap) = (`{`.repeat(count), `}`.repeat(count), " ".repeat(Int(is_spaced)))
-        ("{opening}{gap}{name.text}{gap}{format.text}{closing}", "{opening}{name.text}{closing}")
+      :braced(name, format, style, is_spaced) => {
+        (style.write(name, is_spaced, format), style.write(name))
       }
       :printf(name, false) => ("%({name.text})s", "%({name.text})s")
       :printf(name, true) => ("%({name.text})+05.2f", "%({name.text})f")
@@ -172,6 +185,24 @@ test "the placeholders that are found are just those that were written" (parts: 
   var written = Set<Text>()
   text = write(parts, edit written)
   expect Set.of(names(text)) == written
+}
+
+test "each style matches only itself, however it's spaced, even if it fills an arm" {
+  (wanted, given) = (each(Style.all), each(Style.all))
+  around = each("#", `{g, select, other {#}}`, `{g, select, other {{n, plural, other {#}}}}`)
+  source = around.replace("#", wanted.write(:dotted))
+  translation = around.replace("#", given.write(:dotted, is_spaced: each(false, true)))
+  expect compare(source, translation)
+    == if wanted == given {
+      none
+    } else {
+      Mismatch { missing: [wanted.write(:dotted)], unknown: [given.write(:dotted)] }
+    }
+}
+
+test "a name with a dollar sign may have a choice, or a format with placeholders" {
+  expect names(`{$n, plural, one {file} other {files}} {$total:{width}}`)
+    == [`{$n}`, `{width}`, `{$total}`]
 }
 
 test "a choice is refused if its opening is damaged, whatever its arms hold" (

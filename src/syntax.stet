@@ -40,8 +40,8 @@ pub spec fn format_end(text: [u8], at: Int) -> Int {
   if at < text.size and not ends_format(text, at) { format_end(text, at + 1) } else { at }
 }
 
-// A name at `start..end`, whose spaces end at `after`.
-pub spec data Name { start: Int, end: Int, after: Int }
+// A name at `start..end`, whose spaces end at `after`. `sign` is empty if it has none before it.
+pub spec data Name { sign: [u8] = [], start: Int, end: Int, after: Int }
 
 pub spec fn name_at(text: [u8], at: Int) -> Name? {
   claim if result is some(name) { 0 <= at <= name.start < name.end <= name.after <= text.size }
@@ -50,6 +50,19 @@ pub spec fn name_at(text: [u8], at: Int) -> Name? {
   start = text.skip(at, spaces)
   end = name_end(text, start)
   if end == start { none } else { Name { start, end, after: text.skip(end, spaces) } }
+}
+
+// The same, but it may come after `sign`, as in `{$name}` and `{{- name}}`.
+pub spec fn signed_name_at(text: [u8], at: Int, sign: u8) -> Name? {
+  claim if result is some(name) { 0 <= at <= name.start < name.end <= name.after <= text.size }
+
+  if not 0 <= at <= text.size { return none }
+  sign_at = text.skip(at, spaces)
+  if byte_is(text, sign_at, sign) and name_at(text, sign_at + 1) is some(name) {
+    Name { ..name, sign: [sign] }
+  } else {
+    name_at(text, at)
+  }
 }
 
 pub spec fn has_format(text: [u8], name: Name) -> Bool {
@@ -61,25 +74,37 @@ pub spec fn closing_at(text: [u8], name: Name) -> Int {
   if has_format(text, name) { format_end(text, name.after) } else { name.after }
 }
 
-// `{name}`, with any spaces and format.
+// `{name}` or `{$name}`, with any spaces and format.
 pub spec fn braced_at(text: [u8], at: Int) -> [u8]? {
-  name = try name_at(text, at + 1)
+  name = try signed_name_at(text, at + 1, '$')
   if byte_is(text, at, '{') and byte_is(text, closing_at(text, name), '}') {
-    `{`.bytes + text[name.start..name.end] + `}`.bytes
+    `{`.bytes + name.sign + text[name.start..name.end] + `}`.bytes
   } else {
     none
   }
 }
 
-// `{{name}}`, likewise.
+// `{{name}}` or `{{- name}}`, likewise.
 pub spec fn doubled_at(text: [u8], at: Int) -> [u8]? {
-  name = try name_at(text, at + 2)
+  name = try signed_name_at(text, at + 2, '-')
   closing = closing_at(text, name)
   if byte_is(text, at, '{')
       and byte_is(text, at + 1, '{')
       and byte_is(text, closing, '}')
       and byte_is(text, closing + 1, '}') {
-    `{{`.bytes + text[name.start..name.end] + `}}`.bytes
+    `{{`.bytes + name.sign + text[name.start..name.end] + `}}`.bytes
+  } else {
+    none
+  }
+}
+
+// `{{{name}}}`, which is either of those with one more pair of braces.
+pub spec fn tripled_at(text: [u8], at: Int) -> [u8]? {
+  name = try signed_name_at(text, at + 3, '-')
+  if byte_is(text, at, '{')
+      and doubled_at(text, at + 1) is not none
+      and byte_is(text, closing_at(text, name) + 2, '}') {
+    `{{{`.bytes + name.sign + text[name.start..name.end] + `}}}`.bytes
   } else {
     none
   }
@@ -103,15 +128,20 @@ pub spec fn is_escaped(text: [u8], at: Int) -> Bool {
   at > 0 and byte_is(text, at, '%') and byte_is(text, at - 1, '%') and not is_escaped(text, at - 1)
 }
 
-// The placeholder that starts at `at`. The inside of `{{name}}` isn't another.
+// The inside of `{{name}}` or `{{{name}}}` isn't another placeholder.
+pub spec fn is_inner_brace(text: [u8], at: Int) -> Bool {
+  doubled_at(text, at - 1) is not none or tripled_at(text, at - 1) is not none
+}
+
+// The placeholder that starts at `at`.
 pub spec fn placeholder_at(text: [u8], at: Int) -> [u8]? {
-  if is_escaped(text, at) or doubled_at(text, at - 1) is not none { return none }
-  printf_at(text, at) else doubled_at(text, at) else braced_at(text, at)
+  if is_escaped(text, at) or is_inner_brace(text, at) { return none }
+  printf_at(text, at) else tripled_at(text, at) else doubled_at(text, at) else braced_at(text, at)
 }
 
 // A choice starts here, or a format that runs into another placeholder.
 pub spec fn nests_at(text: [u8], at: Int) -> Bool {
-  name = name_at(text, at + 1) else return false
+  name = signed_name_at(text, at + 1, '$') else return false
   closing = closing_at(text, name)
   byte_is(text, at, '{')
     and has_format(text, name)

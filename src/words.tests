@@ -6,6 +6,9 @@ table Piece | text: Str           | words: Str {
   chinese   | "文件"              | "文 件"
   dash      | "—"                 | ""
   braced    | `x{total, number}y` | "x y"
+  variable  | `{ $count }`        | ""
+  unescaped | `{{- name}}`        | ""
+  tripled   | `{{{name}}}`        | ""
   printf    | "%(count)d"         | ""
   choice    | `{n, plural, =1 {one file} other {{n} files}}` | "one file files"
 }
