@@ -14,6 +14,9 @@ pub data Mismatch { missing: List<Text>, unknown: List<Text> }
 type Open { placeholder: Text, place: Place }
 type Place = between_arms | in_arm | in_format
 
+// `sign` is the `$` of `{$name}` or the `-` of `{{- name}}`, and is empty for any other name.
+type SignedName { sign: Str, word: Str }
+
 type Scan { markup: List<Markup>, unclosed: List<Open> }
 
 const spaces = ascii_set(" \t\r\n")
@@ -54,6 +57,12 @@ spec fn hides_nothing(text: [u8], markup: Markup, from: Int) -> Bool {
     }
 }
 
+// How many braces open the placeholder at `at`, or 1 for a percent sign.
+spec fn opening_size(text: [u8], at: Int) -> Int {
+  if syntax.tripled_at(text, at) is not none { return 3 }
+  if syntax.doubled_at(text, at) is not none { 2 } else { 1 }
+}
+
 // `found` has just the placeholders that start before `end`.
 spec fn has_all_before(text: [u8], found: [Markup], end: Int) -> Bool {
   (every markup in found {
@@ -75,7 +84,7 @@ fn scan(text: Str) -> Scan {
     invariant 0 <= at <= text.size and are_in_order(found, at)
     invariant if is_flat(text) { open.is_empty() }
     invariant if is_flat(text) {
-      not syntax.is_escaped(text, at) and syntax.doubled_at(text, at - 1) is none
+      not syntax.is_escaped(text, at) and not syntax.is_inner_brace(text, at)
     }
 
     invariant if is_flat(text) { has_all_before(text, found, at) }
@@ -102,15 +111,12 @@ fn read_markup(text: Str, start: Size, edit open: List<Open>) -> Markup? {
       and is_spelled(
         result,
         syntax.printf_at(text, start)
+          else syntax.tripled_at(text, start)
           else syntax.doubled_at(text, start)
           else syntax.braced_at(text, start),
       )
       and if result is some(markup) {
-        hides_nothing(
-          text,
-          markup,
-          start + if syntax.doubled_at(text, start) is none { 1 } else { 2 },
-        )
+        hides_nothing(text, markup, start + opening_size(text, start))
       }
   }
 
@@ -129,14 +135,15 @@ fn read_markup(text: Str, start: Size, edit open: List<Open>) -> Markup? {
   if text.bytes[start..].starts_with("%(") { return read_printf(text, start) }
   if text[start] != '{' { return none }
   if read_choice_opening(text, start) is some((name, end)) {
-    open.push(Open { placeholder: "\{{name}}", place: :between_arms })
+    open.push(Open { placeholder: name.spelled(`{`, `}`), place: :between_arms })
     return Markup { start, end }
   }
 
+  if read_braced(text, start, "\{\{\{", "}}}") is some(markup) { return markup }
   if read_braced(text, start, "\{\{", "}}") is some(markup) { return markup }
   if read_braced(text, start, "\{", "}") is some(markup) { return markup }
   (name, end) = read_format_opening(text, start) else return read_stray(text, start, edit open)
-  open.push(Open { placeholder: "\{{name}}", place: :in_format })
+  open.push(Open { placeholder: name.spelled(`{`, `}`), place: :in_format })
   Markup { start, end }
 }
 
@@ -163,14 +170,14 @@ fn read_between_arms(text: Str, start: Size, edit open: List<Open>) -> Markup {
 }
 
 // Reads `{name, plural,`, and returns the name and where that ends.
-fn read_choice_opening(text: Str, start: Size) -> (Str, Size)? {
+fn read_choice_opening(text: Str, start: Size) -> (SignedName, Size)? {
   claim if result is some((_, end)) {
     start < end <= text.size
-      and syntax.name_at(text, start + 1) is some(name)
+      and syntax.signed_name_at(text, start + 1, '$') is some(name)
       and syntax.is_choice(text, name)
   }
 
-  (name, after_name) = try read_name(text, start + 1)
+  (name, after_name) = try read_signed_name(text, start + 1, "$")
   if text.get(after_name) != ',' { return none }
   (kind, after_kind) = try read_name(text, after_name + 1)
   if text.get(after_kind) != ',' or not choice_kinds.has(kind) { return none }
@@ -178,8 +185,8 @@ fn read_choice_opening(text: Str, start: Size) -> (Str, Size)? {
 }
 
 // Reads the `{total:` of `{total:{width}}`, and returns the name and where that ends.
-fn read_format_opening(text: Str, start: Size) -> (Str, Size)? {
-  (name, after_name) = try read_name(text, start + 1)
+fn read_format_opening(text: Str, start: Size) -> (SignedName, Size)? {
+  (name, after_name) = try read_signed_name(text, start + 1, "$")
   if not has_format(text, after_name) or end_of_format(text, after_name) == text.size {
     return none
   }
@@ -189,18 +196,26 @@ fn read_format_opening(text: Str, start: Size) -> (Str, Size)? {
 
 // Reads a name in braces, which may have a format, as `{total, number}` and `{total:.2f}` do.
 fn read_braced(text: Str, start: Size, opening: Str, closing: Str) -> Markup? {
-  proved require (opening == `{` and closing == `}`) or (opening == `{{` and closing == `}}`)
+  proved require (opening == `{` and closing == `}`)
+    or (opening == `{{` and closing == `}}`)
+    or (opening == `{{{` and closing == `}}}`)
   claim if opening == `{` { is_spelled(result, syntax.braced_at(text, start)) }
   claim if opening == `{{` { is_spelled(result, syntax.doubled_at(text, start)) }
+  claim if opening == `{{{` { is_spelled(result, syntax.tripled_at(text, start)) }
   claim if result is some(markup) {
     markup.start == start and hides_nothing(text, markup, start + opening.size)
   }
 
   if not text.bytes[start..].starts_with(opening) { return none }
-  (name, after_name) = try read_name(text, start + opening.size)
+  sign = if opening == `{` { "$" } else { "-" }
+  (name, after_name) = try read_signed_name(text, start + opening.size, sign)
   end = if has_format(text, after_name) { end_of_format(text, after_name) } else { after_name }
   if not text.bytes[end..].starts_with(closing) { return none }
-  Markup { start, end: end + closing.size, placeholder: "{opening}{name}{closing}" }
+  Markup { start, end: end + closing.size, placeholder: name.spelled(opening, closing) }
+}
+
+fn SignedName.spelled(self, opening: Str, closing: Str) -> Text {
+  "{opening}{@sign}{@word}{closing}"
 }
 
 fn has_format(text: Str, after_name: Size) -> Bool { text.get(after_name) is some(',' | ':' | '!') }
@@ -233,6 +248,27 @@ fn read_printf(text: Str, start: Size) -> Markup? {
   letter = try text.get(letter_at)
   if not letter.is_letter() { return none }
   Markup { start, end: letter_at + 1, placeholder: "{text[start..name_end]}){Char(letter)}" }
+}
+
+// Reads a name that may come after `sign`, and returns it and where its spaces end.
+fn read_signed_name(text: Str, from: Size, sign: Str) -> (SignedName, Size)? {
+  proved require sign.size == 1
+  claim if syntax.signed_name_at(text, from, sign[0]) is some(name) {
+    result is some((found, after))
+      and found.sign == name.sign
+      and found.word == text.bytes[name.start..name.end]
+      and after == name.after
+  } else {
+    result is none
+  }
+
+  sign_at = text.bytes.skip(from, spaces)
+  if text.get(sign_at) == sign[0] and read_name(text, sign_at + 1) is some((word, after)) {
+    return (SignedName { sign, word }, after)
+  }
+
+  (word, after) = try read_name(text, from)
+  (SignedName { sign: "", word }, after)
 }
 
 // Reads a name and the spaces around it, and returns the name and where the spaces end.
