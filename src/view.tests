@@ -195,6 +195,17 @@ test "three braces aren't two, and an arm's own brace isn't one of them" {
   expect verdict(`{g, select, other {{name}}}`, `{g, select, other {à {name}}}`) == "Approved"
 }
 
+test "a percent sign that the source always has before a name has to stay there" {
+  lost = each(`Salut {name}`, `Salut % {name}`, `%{name}, salut {name}`, `Salut %%{name}`)
+  expect verdict(`Hi %{name}`, lost) == `Write %{name} each time, as the source does.`
+  expect verdict(`Hi %{name}`, `Salut %{name}`) == "Approved"
+}
+
+test "a percent sign that only the translation has is free, and a dollar sign may move" {
+  expect verdict(`{n}% done`, `%{n} bitti`) == "Approved"
+  expect verdict(`Pay ${price}`, `Payer {price} $`) == "Approved"
+}
+
 // This doesn't use the program's own scanner. The sample has just these two placeholders.
 fn has_same_placeholders(source: Str, text: Str) -> Bool {
   [`{name}`, `{user}`].all(name => source.contains(name) == text.contains(name))
