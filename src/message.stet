@@ -2,6 +2,7 @@
 import json { Json }
 import ./invisible { is_blank }
 import ./placeholders
+import ./syntax
 import ./words
 
 // A translation, and the source wording that it was made for, if that's known.
@@ -48,6 +49,15 @@ pub spec fn can_approve(source: Str, text: Str) -> Bool {
 // Returns none if `text` can be approved as the translation of `source`.
 pub fn refusal(source: Str, text: Str) -> Refusal? {
   claim (result is none) == can_approve(source, text)
+
+  // This one doesn't depend on what the scanner finds.
+  claim if syntax.is_flat(source) and syntax.is_flat(text) {
+    (result is none)
+      == (syntax.has_all_of(text, source)
+        and syntax.has_all_of(source, text)
+        and syntax.keeps_percent_signs(source, text)
+        and (is_blank(source) or not is_blank(text)))
+  }
 
   if is_blank(text) and not is_blank(source) { return :blank }
   :mismatch(try placeholders.compare(source, text))

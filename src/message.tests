@@ -65,3 +65,44 @@ test "only a message that's waiting can be deferred" {
   approved.defer()
   expect waiting.is_deferred and waiting.is_waiting() and not approved.is_deferred
 }
+
+// What comes just before a placeholder. A pair of percent signs is just text.
+table Lead | text: Str | is_percent: Bool {
+  nothing  | ""        | false
+  percent  | "%"       | true
+  apart    | "% "      | false
+  pair     | "%%"      | false
+  three    | "%%%"     | true
+}
+
+// The ways to use the placeholder `{a}`, with `@` for its lead.
+table Use | text: Str {
+  plain   | `@{a}`
+  spaced  | `@{ a }`
+  format  | `@{a, number}`
+  width   | `@{a:{}}`
+  choice  | `@{a, plural, other {#}}`
+}
+
+type Uses = List<(Lead, Use)> where 1 <= it.size <= 3
+
+fn with_leads(uses: Uses) -> Text {
+  uses.map(((lead, use)) => use.text.replace("@", lead.text)).join(" ")
+}
+
+test "a percent sign is needed each time, just if the source has it each time" (
+  source: Uses,
+  translation: Uses,
+) {
+  around = each(`@ {b}`, `%{b} @`, `{b, select, other {@}}`)
+  (is_needed, is_kept) =
+    (source.all(use => use.0.is_percent), translation.all(use => use.0.is_percent))
+  found =
+    refusal(around.replace("@", with_leads(source)), around.replace("@", with_leads(translation)))
+  expect (found is none) == (is_kept or not is_needed)
+}
+
+test "a percent sign before any other style of placeholder is free" {
+  placeholder = each(`{$n}`, `{{n}}`, `{{- n}}`, `{{{n}}}`)
+  expect refusal("%{placeholder} bitti", "{placeholder}% done") is none
+}

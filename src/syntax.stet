@@ -171,3 +171,37 @@ pub spec fn has_all_of(text: [u8], other: [u8]) -> Bool {
     if placeholder_at(other, at) is some(placeholder) { has_placeholder(text, placeholder) }
   }
 }
+
+// An odd number of `byte` come directly before `at`.
+pub spec fn follows_odd_run(text: [u8], at: Int, byte: u8) -> Bool {
+  at > 0 and byte_is(text, at - 1, byte) and not follows_odd_run(text, at - 1, byte)
+}
+
+// The brace of `%{name}` is at `at`.
+pub spec fn is_after_percent(text: [u8], at: Int) -> Bool {
+  byte_is(text, at, '{') and follows_odd_run(text, at, '%')
+}
+
+// It's `{name}`, and not one of the other styles.
+pub spec fn is_plain(placeholder: [u8]) -> Bool {
+  byte_is(placeholder, 0, '{')
+    and not byte_is(placeholder, 1, '{')
+    and not byte_is(placeholder, 1, '$')
+}
+
+pub spec fn is_always_after_percent(text: [u8], placeholder: [u8]) -> Bool {
+  every at in 0..text.size {
+    if placeholder_at(text, at) == placeholder { is_after_percent(text, at) }
+  }
+}
+
+// Each `{name}` that `source` only ever writes as `%{name}` is only ever written so in `text`.
+pub spec fn keeps_percent_signs(source: [u8], text: [u8]) -> Bool {
+  every at in 0..source.size {
+    if placeholder_at(source, at) is some(placeholder)
+        and is_plain(placeholder)
+        and is_always_after_percent(source, placeholder) {
+      is_always_after_percent(text, placeholder)
+    }
+  }
+}
