@@ -1,6 +1,7 @@
 // The state of the interface, and what the translator can do to it. This module doesn't draw.
 import ./memory { Memory }
 import ./message { Message, Refusal }
+import ./placeholders { Mismatch }
 import ./review { Review }
 import ./suggestions { Suggestion }
 
@@ -132,7 +133,14 @@ fn App.approve(edit self, text: Str) {
 }
 
 pub fn explain(reason: Refusal) -> Text {
-  :mismatch(mismatch) = reason else return "The translation is blank."
+  match reason {
+    :blank => "The translation is blank."
+    :mismatch(mismatch) => explain_mismatch(mismatch)
+    :lost_percent(placeholder) => "Write %{placeholder} each time, as the source does."
+  }
+}
+
+fn explain_mismatch(mismatch: Mismatch) -> Text {
   var sentences = List<Text>()
   if not mismatch.missing.is_empty() { sentences.push("Missing: {mismatch.missing.join(", ")}.") }
   if not mismatch.unknown.is_empty() {

@@ -11,7 +11,7 @@ pub data Translation { source: Text?, text: Text }
 pub Translation is Json
 
 // Why a text can't be approved.
-pub type Refusal = blank | mismatch(placeholders.Mismatch)
+pub type Refusal = blank | mismatch(placeholders.Mismatch) | lost_percent(placeholder: Text)
 
 pub type Status =
   | approved
@@ -43,7 +43,9 @@ pub spec fn is_current_for(history: [Translation], wording: Str) -> Bool {
 }
 
 pub spec fn can_approve(source: Str, text: Str) -> Bool {
-  placeholders.are_same(source, text) and (is_blank(source) or not is_blank(text))
+  placeholders.are_same(source, text)
+    and placeholders.keeps_percent_signs(source, text)
+    and (is_blank(source) or not is_blank(text))
 }
 
 // Returns none if `text` can be approved as the translation of `source`.
@@ -60,7 +62,8 @@ pub fn refusal(source: Str, text: Str) -> Refusal? {
   }
 
   if is_blank(text) and not is_blank(source) { return :blank }
-  :mismatch(try placeholders.compare(source, text))
+  if placeholders.compare(source, text) is some(mismatch) { return :mismatch(mismatch) }
+  :lost_percent(try placeholders.find_lost_percent(source, text))
 }
 
 fn status_of(source: Str, history: [Translation]) -> Status {

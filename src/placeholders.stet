@@ -4,14 +4,19 @@ import ./syntax { is_flat, placeholder_at }
 // A range of bytes that the application reads, and its user doesn't. `placeholder` is the slot that
 // it stands for, spelled without its format or spaces. Where a placeholder has others inside it, as
 // `{n, plural, one {# file} other {{n} files}}` and `{total:{width}}` do, it's none for every part
-// but the closing brace.
-pub data Markup { start: Size, end: Size, placeholder: Text? = none }
+// but the closing brace. `is_after_percent` is true if that placeholder is opened as `%{name}` is.
+pub data Markup {
+  start: Size,
+  end: Size,
+  placeholder: Text? = none,
+  is_after_percent: Bool = false,
+}
 
 // How a translation's placeholders differ from its source's.
 pub data Mismatch { missing: List<Text>, unknown: List<Text> }
 
 // A choice, or a format with placeholders inside, whose closing brace hasn't been reached.
-type Open { placeholder: Text, place: Place }
+type Open { placeholder: Text, is_after_percent: Bool, place: Place }
 type Place = between_arms | in_arm | in_format
 
 // `sign` is the `$` of `{$name}` or the `-` of `{{- name}}`, and is empty for any other name.
@@ -66,7 +71,9 @@ spec fn opening_size(text: [u8], at: Int) -> Int {
 // `found` has just the placeholders that start before `end`.
 spec fn has_all_before(text: [u8], found: [Markup], end: Int) -> Bool {
   (every markup in found {
-    markup.start < text.size and is_spelled(markup, placeholder_at(text, markup.start))
+    markup.start < text.size
+      and is_spelled(markup, placeholder_at(text, markup.start))
+      and markup.is_after_percent == syntax.is_after_percent(text, markup.start)
   })
     and every at in 0..end {
       placeholder_at(text, at) is none or found.any(markup => markup.start == at)
@@ -117,6 +124,7 @@ fn read_markup(text: Str, start: Size, edit open: List<Open>) -> Markup? {
       )
       and if result is some(markup) {
         hides_nothing(text, markup, start + opening_size(text, start))
+          and markup.is_after_percent == syntax.is_after_percent(text, start)
       }
   }
 
@@ -126,16 +134,14 @@ fn read_markup(text: Str, start: Size, edit open: List<Open>) -> Markup? {
       open[open.size - 1].place = :between_arms
       return Markup { start, end: start + 1 }
     }
-    some(:in_format) if text[start] == '}' => {
-      return Markup { start, end: start + 1, placeholder: open.pop()?.placeholder }
-    }
+    some(:in_format) if text[start] == '}' => return close(edit open, start, start + 1)
     else => {}
   }
 
   if text.bytes[start..].starts_with("%(") { return read_printf(text, start) }
   if text[start] != '{' { return none }
   if read_choice_opening(text, start) is some((name, end)) {
-    open.push(Open { placeholder: name.spelled(`{`, `}`), place: :between_arms })
+    open.push(Open.new(text, start, name, :between_arms))
     return Markup { start, end }
   }
 
@@ -143,8 +149,36 @@ fn read_markup(text: Str, start: Size, edit open: List<Open>) -> Markup? {
   if read_braced(text, start, "\{\{", "}}") is some(markup) { return markup }
   if read_braced(text, start, "\{", "}") is some(markup) { return markup }
   (name, end) = read_format_opening(text, start) else return read_stray(text, start, edit open)
-  open.push(Open { placeholder: name.spelled(`{`, `}`), place: :in_format })
+  open.push(Open.new(text, start, name, :in_format))
   Markup { start, end }
+}
+
+fn Open.new(text: Str, start: Size, name: SignedName, place: Place) -> Open {
+  is_after_percent = follows_odd_run(text, start, '%')
+  Open { placeholder: name.spelled(`{`, `}`), is_after_percent, place }
+}
+
+// Returns the markup that closes the innermost choice or format.
+fn close(edit open: List<Open>, start: Size, end: Size) -> Markup {
+  Open { placeholder, is_after_percent, .. } = open.pop() else panic("something is open")
+  Markup { start, end, placeholder, is_after_percent }
+}
+
+// Whether an odd number of `byte` come directly before `at`. A pair of them is just text.
+fn follows_odd_run(text: Str, at: Size, byte: u8) -> Bool {
+  require at <= text.size
+  claim result == syntax.follows_odd_run(text, at, byte)
+
+  var start = at, is_odd = false
+  while start > 0 and text[start - 1] == byte {
+    invariant syntax.follows_odd_run(text, at, byte)
+      == (syntax.follows_odd_run(text, start, byte) != is_odd)
+
+    start -= 1
+    is_odd = not is_odd
+  }
+
+  is_odd
 }
 
 // Reads a `{` that starts no placeholder. That's just text, except in a format, where it may only
@@ -161,10 +195,7 @@ fn read_stray(text: Str, start: Size, edit open: List<Open>) -> Markup? {
 fn read_between_arms(text: Str, start: Size, edit open: List<Open>) -> Markup {
   length = text.bytes[start..].find_in(braces) else return Markup { start, end: text.size }
   end = start + length + 1
-  if text[end - 1] == '}' {
-    return Markup { start, end, placeholder: open.pop()?.placeholder }
-  }
-
+  if text[end - 1] == '}' { return close(edit open, start, end) }
   open[open.size - 1].place = :in_arm
   Markup { start, end }
 }
@@ -203,7 +234,9 @@ fn read_braced(text: Str, start: Size, opening: Str, closing: Str) -> Markup? {
   claim if opening == `{{` { is_spelled(result, syntax.doubled_at(text, start)) }
   claim if opening == `{{{` { is_spelled(result, syntax.tripled_at(text, start)) }
   claim if result is some(markup) {
-    markup.start == start and hides_nothing(text, markup, start + opening.size)
+    markup.start == start
+      and hides_nothing(text, markup, start + opening.size)
+      and markup.is_after_percent == syntax.is_after_percent(text, start)
   }
 
   if not text.bytes[start..].starts_with(opening) { return none }
@@ -211,7 +244,12 @@ fn read_braced(text: Str, start: Size, opening: Str, closing: Str) -> Markup? {
   (name, after_name) = try read_signed_name(text, start + opening.size, sign)
   end = if has_format(text, after_name) { end_of_format(text, after_name) } else { after_name }
   if not text.bytes[end..].starts_with(closing) { return none }
-  Markup { start, end: end + closing.size, placeholder: name.spelled(opening, closing) }
+  Markup {
+    start,
+    end: end + closing.size,
+    placeholder: name.spelled(opening, closing),
+    is_after_percent: follows_odd_run(text, start, '%'),
+  }
 }
 
 fn SignedName.spelled(self, opening: Str, closing: Str) -> Text {
@@ -239,7 +277,7 @@ fn read_printf(text: Str, start: Size) -> Markup? {
   proved require syntax.byte_is(text, start, '%') and syntax.byte_is(text, start + 1, '(')
   claim is_spelled(result, syntax.printf_at(text, start))
   claim if result is some(markup) {
-    markup.start == start and hides_nothing(text, markup, start + 1)
+    markup.start == start and hides_nothing(text, markup, start + 1) and not markup.is_after_percent
   }
 
   name_end = end_of_name(text, start + 2)
@@ -350,6 +388,57 @@ pub fn compare(source: Str, translation: Str) -> Mismatch? {
   missing = wanted.filter(name => not given.has(name))
   unknown = given.filter(name => not wanted.has(name))
   if missing.is_empty() and unknown.is_empty() { none } else { Mismatch { missing, unknown } }
+}
+
+spec fn is_always_after_percent(found: [Markup], name: Str) -> Bool {
+  every markup in found {
+    if markup.placeholder == name { markup.is_after_percent }
+  }
+}
+
+pub spec fn keeps_percent_signs(source: Str, translation: Str) -> Bool {
+  every markup in find_markup(source) {
+    if markup.placeholder is some(name)
+        and syntax.is_plain(name)
+        and is_always_after_percent(find_markup(source), name) {
+      is_always_after_percent(find_markup(translation), name)
+    }
+  }
+}
+
+// Returns a `{name}` that the source always writes as `%{name}`, and the translation doesn't.
+pub fn find_lost_percent(source: Str, translation: Str) -> Text? {
+  claim (result is none) == keeps_percent_signs(source, translation)
+  claim if is_flat(source) and is_flat(translation) {
+    (result is none) == syntax.keeps_percent_signs(source, translation)
+  }
+
+  wanted = find_markup(source)
+  if not wanted.any(markup => markup.is_after_percent) { return none }
+  free = without_percent(wanted)
+  lacking = without_percent(find_markup(translation))
+  for markup in wanted {
+    name = markup.placeholder else continue
+    if is_plain(name) and lacking.has(name) and not free.has(name) { return name }
+  }
+
+  none
+}
+
+// Returns the placeholders that are written at least once with no percent sign before them.
+fn without_percent(found: [Markup]) -> Set<Text> {
+  claim every name: Text { result.has(name) == not is_always_after_percent(found, name) }
+
+  var bare = Set<Text>()
+  for markup in found {
+    if markup.placeholder is some(name) and not markup.is_after_percent { bare.add(name) }
+  }
+
+  bare
+}
+
+fn is_plain(placeholder: Str) -> Bool {
+  placeholder.get(0) == '{' and placeholder.get(1) is not some('{' | '$')
 }
 
 // Whether the two have the same placeholders, as often and in the same order. It's quicker than
