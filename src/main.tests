@@ -208,6 +208,35 @@ test "an export has only what's approved for the wording that the new source has
   })
 }
 
+test "an approval that fails a newer check waits and isn't exported, but its text is kept"
+    with scenarios {
+  source = `{n, plural, one {# file} other {# files}}`
+  text = `{n, plural, un {# fichier} autre {# fichiers}}`
+  scenarios.run(main, autostart: false, () => {
+    for name in ["old.json", "new.json"] { write_file(name, "\{\"a\": \"{source}\"}") }
+    write_file("fr.json", `{}`)
+    write_file(
+      "out.json",
+      """
+        \{
+          "words_waiting": 0,
+          "messages": \{
+            "a": \{"status": "approved", "translations": [\{"source": "{source}", "text": "{text}"}]}
+          }
+        }
+        """,
+    )
+    expect run_command("{arguments} --export fr.new.json")
+      == CommandResult { stdout: "Exported 0 translations. 2 words waiting in 1 message.\n" }
+    expect exported().is_empty()
+
+    process = start("a (faulty)")
+    press(process, "s", "Saved out.json. 2 words waiting")
+    expect read_file("out.json") is some(file) and file.contains(text)
+    press(process, "e, merci", "{text}, merci")
+  })
+}
+
 test "an export doesn't overwrite a file that was loaded" with scenarios {
   target = each("old.json", "new.json", "./fr.json", "out.json")
   with_sample_files(() => {

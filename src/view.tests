@@ -206,6 +206,26 @@ test "a percent sign that only the translation has is free, and a dollar sign ma
   expect verdict(`Pay ${price}`, `Payer {price} $`) == "Approved"
 }
 
+const files = `{n, plural, one {# file} other {# files}}`
+
+test "a plural needs an other arm and ICU's labels, though not the source's" {
+  expect verdict(files, `{n, plural, one {# fichier}}`) == `The plural {n} needs an “other” arm.`
+  expect verdict(files, `{n, plural, un {# fichier} other {# fichiers}}`)
+    == `The plural {n} has a wrong label, “un”. Start each arm with zero, one, two, few, many, `
+      + "other, or = and a number."
+  polish = `{n, plural, =0 {brak} one {# plik} few {# pliki} many {# plików} other {# pliku}}`
+  expect verdict(files, each(polish, `{n} ファイル`)) == "Approved"
+  expect verdict(`{n, plural, one {# file}}`, `{n, plural, one {# fichier}}`) == "Approved"
+}
+
+test "a choice inside another needs an other arm of its own" {
+  source = `{g, select, other {{n, plural, offset:1 other {# guests}}}}`
+  text = `{g, select, female {{n, plural, offset:1 one {# invitée}}} `
+    + `other {{n, plural, offset:1 other {# invités}}}}`
+  expect verdict(source, text) == `The plural {n} needs an “other” arm.`
+  expect verdict(source, text.replace("one", "other")) == "Approved"
+}
+
 // This doesn't use the program's own scanner. The sample has just these two placeholders.
 fn has_same_placeholders(source: Str, text: Str) -> Bool {
   [`{name}`, `{user}`].all(name => source.contains(name) == text.contains(name))
