@@ -106,3 +106,76 @@ test "a percent sign before any other style of placeholder is free" {
   placeholder = each(`{$n}`, `{{n}}`, `{{- n}}`, `{{{n}}}`)
   expect refusal("%{placeholder} bitti", "{placeholder}% done") is none
 }
+
+table Label  | text: Str     | suits_plural: Bool {
+  zero       | "zero"        | true
+  one        | "one"         | true
+  two        | "two"         | true
+  few        | "few"         | true
+  many       | "many"        | true
+  other      | "other"       | true
+  exact      | "=12"         | true
+  decimal    | "=-1.5"       | true
+  translated | "autre"       | false
+  capital    | "Other"       | false
+  longer     | "others"      | false
+  paired     | "one other"   | false
+  comma      | ",other"      | false
+  nbsp       | "\u{a0}other" | false
+  empty      | ""            | false
+  bare       | "1"           | false
+  equals     | "="           | false
+  spelled    | "=one"        | false
+  apart      | "= 1"         | false
+  cut        | "=1."         | false
+}
+
+// Places for a choice, which stands at the `@`.
+table Nest  | text: Str {
+  sentence  | `a @ b`
+  first_arm | `{n, select, x {@} other {}}`
+  other_arm | `{n, plural, one {other} other {@}}`
+  before    | `@ {n, plural, other {}}`
+  after     | `{n, selectordinal, other {}}@`
+  format    | `{n:@}`
+}
+
+type Kind = plural | select | selectordinal
+type Labels = List<Label> where it.size <= 3
+
+test "a choice at any depth is refused just for a kind of fault that its source doesn't have" (
+  nests: List<Nest>,
+  kind: Kind,
+  labels: Labels,
+) {
+  gap = each("", " ", "\n\t\u{200f}")
+  offset = if kind is :select { "" } else { each("", "offset:1 ", " offset: 10 ") }
+  all_labels = labels + if each(false, true) { [Label.other] } else { [] }
+  arms = all_labels.map(label => "{gap}{label.text}{gap}\{x}").join("")
+  var text = "\{n, {kind.name},{offset}{arms}{gap}}"
+  for nest in nests { text = nest.text.replace("@", text) }
+
+  (source_arms, excuses_no_other, excuses_label) = each(
+    (`other {}`, false, false),
+    (`one {}`, true, false),
+    (`uno {} other {}`, false, true),
+    (`uno {}`, true, true),
+  )
+  has_other = all_labels.has(:other)
+  has_right_labels = kind is :select or labels.all(label => label.suits_plural)
+  expect (refusal("\{n, plural, {source_arms}}", text) is none)
+    == ((has_other or excuses_no_other) and (has_right_labels or excuses_label))
+  expect refusal(text, text) is none
+}
+
+test "an offset only starts a plural, and nothing follows its last arm" {
+  broken = each(
+    `{n, plural, one {} offset:1 few {} other {}}`,
+    `{n, plural, offset: one {} other {}}`,
+    `{n, plural, offset:1 offset:1 one {} other {}}`,
+    `{n, select, offset:1 other {}}`,
+    `{n, plural, other {#} fichiers}`,
+    `{n, plural, other {#} one}`,
+  )
+  expect refusal(`{n, plural, other {#}}`, broken) is not none
+}
