@@ -137,6 +137,11 @@ pub fn explain(reason: Refusal) -> Text {
     :blank => "The translation is blank."
     :mismatch(mismatch) => explain_mismatch(mismatch)
     :lost_percent(placeholder) => "Write %{placeholder} each time, as the source does."
+    :broken_choice(:no_other(choice)) => "The {choice} needs an “other” arm."
+    :broken_choice(:wrong_label(choice, label)) => {
+      "The {choice} has a wrong label, “{label}”. Start each arm with zero, one, two, few, many, "
+        + "other, or = and a number."
+    }
   }
 }
 

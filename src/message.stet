@@ -1,5 +1,6 @@
 // One message of the new release, and the rules for approving its translation.
 import json { Json }
+import ./choices
 import ./invisible { is_blank }
 import ./placeholders
 import ./syntax
@@ -11,7 +12,11 @@ pub data Translation { source: Text?, text: Text }
 pub Translation is Json
 
 // Why a text can't be approved.
-pub type Refusal = blank | mismatch(placeholders.Mismatch) | lost_percent(placeholder: Text)
+pub type Refusal =
+  | blank
+  | mismatch(placeholders.Mismatch)
+  | lost_percent(placeholder: Text)
+  | broken_choice(choices.Fault)
 
 pub type Status =
   | approved
@@ -45,6 +50,7 @@ pub spec fn is_current_for(history: [Translation], wording: Str) -> Bool {
 pub spec fn can_approve(source: Str, text: Str) -> Bool {
   placeholders.are_same(source, text)
     and placeholders.keeps_percent_signs(source, text)
+    and choices.can_fill(source, text)
     and (is_blank(source) or not is_blank(text))
 }
 
@@ -63,7 +69,8 @@ pub fn refusal(source: Str, text: Str) -> Refusal? {
 
   if is_blank(text) and not is_blank(source) { return :blank }
   if placeholders.compare(source, text) is some(mismatch) { return :mismatch(mismatch) }
-  :lost_percent(try placeholders.find_lost_percent(source, text))
+  if placeholders.find_lost_percent(source, text) is some(name) { return :lost_percent(name) }
+  :broken_choice(try choices.find_fault(source, text))
 }
 
 fn status_of(source: Str, history: [Translation]) -> Status {

@@ -15,14 +15,20 @@ pub data Markup {
 // How a translation's placeholders differ from its source's.
 pub data Mismatch { missing: List<Text>, unknown: List<Text> }
 
+// `heads` has the text before each arm, which is its label and any offset, and `ending` has the
+// text after the last.
+pub data Choice { name: SignedName, kind: Str, heads: List<Str> = [], ending: Str = "" }
+
 // A choice, or a format with placeholders inside, whose closing brace hasn't been reached.
 type Open { placeholder: Text, is_after_percent: Bool, place: Place }
-type Place = between_arms | in_arm | in_format
+
+// `choice` is a position in the scan's `choices`.
+type Place = between_arms(choice: Size) | in_arm(choice: Size) | in_format
 
 // `sign` is the `$` of `{$name}` or the `-` of `{{- name}}`, and is empty for any other name.
-type SignedName { sign: Str, word: Str }
+pub type SignedName { sign: Str, word: Str }
 
-type Scan { markup: List<Markup>, unclosed: List<Open> }
+type Scan { markup: List<Markup>, choices: List<Choice>, unclosed: List<Open> }
 
 const spaces = ascii_set(" \t\r\n")
 const braces = ascii_set("\{}")
@@ -35,6 +41,13 @@ pub fn find_markup(text: Str) -> List<Markup> {
   claim are_in_order(result, text.size)
 
   scan(text).markup
+}
+
+// Returns the choices at any depth, closed or not, in the order that they're opened.
+pub fn find_choices(text: Str) -> List<Choice> {
+  claim if is_flat(text) { result.is_empty() }
+
+  scan(text).choices
 }
 
 pub spec fn are_in_order(found: [Markup], end: Int) -> Bool {
@@ -83,20 +96,22 @@ spec fn has_all_before(text: [u8], found: [Markup], end: Int) -> Bool {
 fn scan(text: Str) -> Scan {
   claim are_in_order(result.markup, text.size)
   claim if is_flat(text) {
-    result.unclosed.is_empty() and has_all_before(text, result.markup, text.size)
+    result.choices.is_empty()
+      and result.unclosed.is_empty()
+      and has_all_before(text, result.markup, text.size)
   }
 
-  var found = List<Markup>(), open = List<Open>(), at = 0
+  var found = List<Markup>(), choices = List<Choice>(), open = List<Open>(), at = 0
   while at < text.size {
     invariant 0 <= at <= text.size and are_in_order(found, at)
-    invariant if is_flat(text) { open.is_empty() }
+    invariant if is_flat(text) { choices.is_empty() and open.is_empty() }
     invariant if is_flat(text) {
       not syntax.is_escaped(text, at) and not syntax.is_inner_brace(text, at)
     }
 
     invariant if is_flat(text) { has_all_before(text, found, at) }
 
-    if read_markup(text, at, edit open) is some(markup) {
+    if read_markup(text, at, edit open, edit choices) is some(markup) {
       at = markup.end
       found.push(markup)
     } else if text.bytes[at..].starts_with("%%") {
@@ -107,14 +122,21 @@ fn scan(text: Str) -> Scan {
     }
   }
 
-  Scan { markup: found, unclosed: open }
+  Scan { markup: found, choices, unclosed: open }
 }
 
-fn read_markup(text: Str, start: Size, edit open: List<Open>) -> Markup? {
+fn read_markup(
+  text: Str,
+  start: Size,
+  edit open: List<Open>,
+  edit choices: List<Choice>,
+) -> Markup? {
+  from text
   proved require start < text.size
   claim if result is some(markup) { start == markup.start < markup.end <= text.size }
   claim if (old open).is_empty() and not syntax.nests_at(text, start) {
     open.is_empty()
+      and choices.size == old choices.size
       and is_spelled(
         result,
         syntax.printf_at(text, start)
@@ -129,9 +151,11 @@ fn read_markup(text: Str, start: Size, edit open: List<Open>) -> Markup? {
   }
 
   match open.last()?.place {
-    some(:between_arms) => return read_between_arms(text, start, edit open)
-    some(:in_arm) if text[start] == '}' => {
-      open[open.size - 1].place = :between_arms
+    some(:between_arms(choice)) => {
+      return read_between_arms(text, start, edit open, edit choices, choice)
+    }
+    some(:in_arm(choice)) if text[start] == '}' => {
+      open[open.size - 1].place = :between_arms(choice)
       return Markup { start, end: start + 1 }
     }
     some(:in_format) if text[start] == '}' => return close(edit open, start, start + 1)
@@ -140,8 +164,9 @@ fn read_markup(text: Str, start: Size, edit open: List<Open>) -> Markup? {
 
   if text.bytes[start..].starts_with("%(") { return read_printf(text, start) }
   if text[start] != '{' { return none }
-  if read_choice_opening(text, start) is some((name, end)) {
-    open.push(Open.new(text, start, name, :between_arms))
+  if read_choice_opening(text, start) is some((choice, end)) {
+    open.push(Open.new(text, start, choice.name, :between_arms(choices.size)))
+    choices.push(choice)
     return Markup { start, end }
   }
 
@@ -192,16 +217,29 @@ fn read_stray(text: Str, start: Size, edit open: List<Open>) -> Markup? {
 }
 
 // Reads the next arm's label and opening brace, or else the end of the innermost choice.
-fn read_between_arms(text: Str, start: Size, edit open: List<Open>) -> Markup {
+fn read_between_arms(
+  text: Str,
+  start: Size,
+  edit open: List<Open>,
+  edit choices: List<Choice>,
+  choice: Size,
+) -> Markup {
+  from text
+
   length = text.bytes[start..].find_in(braces) else return Markup { start, end: text.size }
   end = start + length + 1
-  if text[end - 1] == '}' { return close(edit open, start, end) }
-  open[open.size - 1].place = :in_arm
+  if text[end - 1] == '}' {
+    choices[choice].ending = text[start..end - 1]
+    return close(edit open, start, end)
+  }
+
+  choices[choice].heads.push(text[start..end - 1])
+  open[open.size - 1].place = :in_arm(choice)
   Markup { start, end }
 }
 
-// Reads `{name, plural,`, and returns the name and where that ends.
-fn read_choice_opening(text: Str, start: Size) -> (SignedName, Size)? {
+// Reads `{name, plural,`, and returns the choice, with no arms yet, and where that ends.
+fn read_choice_opening(text: Str, start: Size) -> (Choice, Size)? {
   claim if result is some((_, end)) {
     start < end <= text.size
       and syntax.signed_name_at(text, start + 1, '$') is some(name)
@@ -212,7 +250,7 @@ fn read_choice_opening(text: Str, start: Size) -> (SignedName, Size)? {
   if text.get(after_name) != ',' { return none }
   (kind, after_kind) = try read_name(text, after_name + 1)
   if text.get(after_kind) != ',' or not choice_kinds.has(kind) { return none }
-  (name, after_kind + 1)
+  (Choice { name, kind }, after_kind + 1)
 }
 
 // Reads the `{total:` of `{total:{width}}`, and returns the name and where that ends.
@@ -252,7 +290,7 @@ fn read_braced(text: Str, start: Size, opening: Str, closing: Str) -> Markup? {
   }
 }
 
-fn SignedName.spelled(self, opening: Str, closing: Str) -> Text {
+pub fn SignedName.spelled(self, opening: Str, closing: Str) -> Text {
   "{opening}{@sign}{@word}{closing}"
 }
 
@@ -354,7 +392,7 @@ pub fn names(text: Str) -> List<Text> {
     }
   }
 
-  Scan { markup, unclosed } = scan(text)
+  Scan { markup, unclosed, .. } = scan(text)
   var found = Set.of(markup.filter_map(each => each.placeholder))
   found.extend(unclosed_names(unclosed))
   prove every each in markup {
