@@ -226,6 +226,14 @@ test "a choice inside another needs an other arm of its own" {
   expect verdict(source, text.replace("one", "other")) == "Approved"
 }
 
+test "an apostrophe that ICU would take for a quote is refused, but only beside a choice" {
+  source = `{n, plural, other {# files of {owner}}}`
+  text = `{n, plural, other {# fichiers d'{owner}}}`
+  expect verdict(source, text) == `A ' just before {, } or # starts a quote. Write ’ or '' instead.`
+  expect verdict(source, text.replace("'", each("’", "''"))) == "Approved"
+  expect verdict(`File of {owner}`, `Fichier d'{owner}`) == "Approved"
+}
+
 // This doesn't use the program's own scanner. The sample has just these two placeholders.
 fn has_same_placeholders(source: Str, text: Str) -> Bool {
   [`{name}`, `{user}`].all(name => source.contains(name) == text.contains(name))
