@@ -1,6 +1,7 @@
 // ICU's rules for a message that has a `plural`, a `select` or a `selectordinal`.
 import unicode
 import ./placeholders { Choice, find_choices }
+import ./syntax
 
 // Why the application couldn't fill a translation in.
 pub type Fault = wrong_label(choice: Text, label: Text) | no_other(choice: Text)
@@ -16,10 +17,18 @@ spec fn has_wrong_label(text: Str) -> Bool {
   any choice in find_choices(text) { wrong_label(choice) is not none }
 }
 
+spec fn has_choice(text: Str) -> Bool { not find_choices(text).is_empty() }
+
+// Only a source with a choice is known to be ICU, so only there is an apostrophe a fault.
+spec fn is_quoting(source: Str) -> Bool { has_choice(source) and syntax.has_quote(source) }
+
 // The translation has no kind of fault that its source doesn't have.
 pub spec fn can_fill(source: Str, translation: Str) -> Bool {
   (lacks_other(source) or not lacks_other(translation))
     and (has_wrong_label(source) or not has_wrong_label(translation))
+    and if has_choice(source) or has_choice(translation) {
+      is_quoting(source) or not syntax.has_quote(translation)
+    }
 }
 
 pub fn find_fault(source: Str, translation: Str) -> Fault? {

@@ -179,3 +179,32 @@ test "an offset only starts a plural, and nothing follows its last arm" {
   )
   expect refusal(`{n, plural, other {#}}`, broken) is not none
 }
+
+// Places for some apostrophes, which stand at the `@`.
+table Spot      | text: Str                          | has_choice: Bool | is_before_sign: Bool {
+  slot          | `d@{n}`                            | false            | true
+  number_sign   | `{n} @#1`                          | false            | true
+  word          | `l@été {n}@`                       | false            | false
+  slot_in_arm   | `{n, select, other {d@{n}}}`       | true             | true
+  count_in_arm  | `{n, plural, other {d@# x}}`       | true             | true
+  end_of_arm    | `{n, plural, other {# po@}}`       | true             | true
+  before_choice | `@{n, plural, other {#}}`          | true             | true
+  after_choice  | `{n, plural, other {#}} d@{n}`     | true             | true
+  word_in_arm   | `{n, plural, other {l@a @ {n}@.}}` | true             | false
+}
+
+test "an odd run of apostrophes before a sign is refused beside a choice, unless the source quotes" {
+  (source_spot, source_count) = (each(Spot.all), each(0..=3))
+  source = source_spot.text.replace("@", "'".repeat(source_count))
+  is_excused = source_spot.has_choice and source_spot.is_before_sign and source_count % 2 == 1
+  for spot in Spot.all {
+    for count in 0..=5 {
+      text = spot.text.replace("@", "'".repeat(count))
+      is_quote =
+        (source_spot.has_choice or spot.has_choice) and spot.is_before_sign and count % 2 == 1
+      expect (text, refusal(source, text) is none) == (text, is_excused or not is_quote)
+    }
+
+    expect refusal(source, spot.text.replace("@", "’")) is none
+  }
+}

@@ -205,3 +205,8 @@ pub spec fn keeps_percent_signs(source: [u8], text: [u8]) -> Bool {
     }
   }
 }
+
+// ICU would read some brace or `#` of the text as quoted.
+pub spec fn has_quote(text: [u8]) -> Bool {
+  any at, byte in text { byte is '{' | '}' | '#' and follows_odd_run(text, at, '\'') }
+}
