@@ -142,6 +142,7 @@ pub fn explain(reason: Refusal) -> Text {
       "The {choice} has a wrong label, “{label}”. Start each arm with zero, one, two, few, many, "
         + "other, or = and a number."
     }
+    :broken_choice(:quote) => `A ' just before {, } or # starts a quote. Write ’ or '' instead.`
   }
 }
 

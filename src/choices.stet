@@ -1,10 +1,10 @@
 // ICU's rules for a message that has a `plural`, a `select` or a `selectordinal`.
 import unicode
-import ./placeholders { Choice, find_choices }
+import ./placeholders { Choice, find_choices, follows_odd_run }
 import ./syntax
 
 // Why the application couldn't fill a translation in.
-pub type Fault = wrong_label(choice: Text, label: Text) | no_other(choice: Text)
+pub type Fault = wrong_label(choice: Text, label: Text) | no_other(choice: Text) | quote
 
 const digits = ascii_set("0123456789")
 const plural_forms = ["zero", "one", "two", "few", "many", "other"]
@@ -35,10 +35,22 @@ pub fn find_fault(source: Str, translation: Str) -> Fault? {
   claim (result is none) == can_fill(source, translation)
 
   given = find_choices(translation)
-  if given.is_empty() { return none }
+  is_quoted = has_quote(translation)
+  if given.is_empty() and not is_quoted { return none }
   wanted = find_choices(source)
   if first_wrong_label(wanted) is none and first_wrong_label(given) is some(fault) { return fault }
-  if first_without_other(wanted) is none { first_without_other(given) } else { none }
+  if first_without_other(wanted) is none and first_without_other(given) is some(fault) {
+    return fault
+  }
+
+  may_quote = if wanted.is_empty() { given.is_empty() } else { has_quote(source) }
+  if is_quoted and not may_quote { :quote } else { none }
+}
+
+fn has_quote(text: Str) -> Bool {
+  claim result == syntax.has_quote(text)
+
+  any at, byte in text.bytes { byte is '{' | '}' | '#' and follows_odd_run(text, at, '\'') }
 }
 
 fn first_wrong_label(choices: [Choice]) -> Fault? {

@@ -190,7 +190,7 @@ fn close(edit open: List<Open>, start: Size, end: Size) -> Markup {
 }
 
 // Whether an odd number of `byte` come directly before `at`. A pair of them is just text.
-fn follows_odd_run(text: Str, at: Size, byte: u8) -> Bool {
+pub fn follows_odd_run(text: Str, at: Size, byte: u8) -> Bool {
   require at <= text.size
   claim result == syntax.follows_odd_run(text, at, byte)
 
