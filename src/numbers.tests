@@ -98,6 +98,14 @@ test "an amount is carried only to an amount, and a code only to a code" (from: 
   }
 }
 
+test "the 2 of 2FA isn't an amount, but a number may touch its unit" {
+  expect carry("You have 2 tries left", "You have 3 tries left", "Deux essais pour la 2FA")
+    == :unclear
+  expect carried("Up to 10 MB each", "Up to 20 MB each", "最大10MB") == "最大20MB"
+  expect carried("Up to 10 MB each", "Up to 20 MB each", "10Mo chacun") == "20Mo chacun"
+  expect carried("Wait 2 hours now", "Wait 3 hours now", "Attendez 2h") == "Attendez 3h"
+}
+
 test "a date isn't carried if its day can't be told from its month" {
   expect carry("From 1/1/2026", "From 3/1/2026", "Dès le 1/1/2026") == :unclear
 }
