@@ -106,6 +106,36 @@ test "the 2 of 2FA isn't an amount, but a number may touch its unit" {
   expect carried("Wait 2 hours now", "Wait 3 hours now", "Attendez 2h") == "Attendez 3h"
 }
 
+// What follows a number, and the capitals that it starts with if there are two or more.
+table Suffix | text: Str | capitals: Str? {
+  nothing    | ""        | none
+  word       | "tries"   | none
+  initial    | "Mo"      | none
+  letter     | "M"       | none
+  accented   | "ÉÀ"      | none
+  unit       | "MB"      | "MB"
+  rate       | "MBps"    | "MB"
+  longer     | "MBPS"    | "MBPS"
+  code       | "FA"      | "FA"
+}
+
+test "digits that touch capitals are carried only if the wording has those after the same number" {
+  (ours, hers) = (each(Suffix.all), each(Suffix.all))
+  for our_gap in ["", " ", "\u{a0}"] {
+    for her_gap in ["", " "] {
+      // The 7 doesn't change, so its capitals neither stop a carry nor allow one.
+      wording = "Get #{our_gap}{ours.text}, or 7 FA"
+      translation = "7XL ou #{her_gap}{hers.text}"
+      is_clear = her_gap == " " or hers.capitals is none or hers.capitals == ours.capitals
+      expect carried(
+        wording.replace("#", "2"),
+        wording.replace("#", "3"),
+        translation.replace("#", "2"),
+      ) == if is_clear { translation.replace("#", "3") } else { none }
+    }
+  }
+}
+
 test "a date isn't carried if its day can't be told from its month" {
   expect carry("From 1/1/2026", "From 3/1/2026", "Dès le 1/1/2026") == :unclear
 }
