@@ -84,6 +84,10 @@ pub fn carry(before: Str, after: Str, translation: Str) -> Carry {
     if others.any(found => found.contains(from.groups.join(""))) { return :unclear }
     target = find_only(translated, from) else return :unclear
     if role(translation, translated[target]) != role(before, from) { return :unclear }
+    if not units.shares_capitals(translation[translated[target].end..], before[from.end..]) {
+      return :unclear
+    }
+
     if from.may_be_date() and not keeps_equal_groups(from, to) { return :unclear }
     spellings[target] = respell(from, to, translated[target]) else return :unclear
     changes.push(Change { from: from.spelling, to: to.spelling })

@@ -2,6 +2,7 @@
 import unicode
 
 const sentence_marks = ascii_set(".,;:!?")
+const capitals = ascii_set_where(byte => byte is 'A'..='Z')
 
 // Returns the sign or currency that `text` ends with, or "" if it ends with anything else.
 pub fn trailing_currency(text: Str) -> Text {
@@ -17,6 +18,15 @@ pub fn leading_unit(text: Str) -> Text { first_word(unwrapped(without_tags(text)
 pub fn first_word(text: Str) -> Str {
   (unicode.words(text).first() else "").trim_chars(sentence_marks)
 }
+
+// Each text is what follows a number. Two or more capitals that touch the translation's make it a
+// code, such as 2FA, unless the wording has the same ones, as "10 MB" has for "10MB".
+pub fn shares_capitals(translation: Str, wording: Str) -> Bool {
+  hers = leading_capitals(translation)
+  hers.size < 2 or hers == leading_capitals(unicode.trim(wording))
+}
+
+fn leading_capitals(text: Str) -> Str { text[..text.bytes.skip(0, capitals)] }
 
 fn is_currency(char: Char) -> Bool { unicode.category(char) is :currency_symbol }
 
