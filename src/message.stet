@@ -58,6 +58,9 @@ pub spec fn can_approve(source: Str, text: Str) -> Bool {
 pub fn refusal(source: Str, text: Str) -> Refusal? {
   claim (result is none) == can_approve(source, text)
 
+  // However broken the source is, there's something that she can approve.
+  claim if text == source { result is none }
+
   // This one doesn't depend on what the scanner finds.
   claim if syntax.is_flat(source) and syntax.is_flat(text) {
     (result is none)

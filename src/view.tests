@@ -234,6 +234,22 @@ test "an apostrophe that ICU would take for a quote is refused, but only beside 
   expect verdict(`File of {owner}`, `Fichier d'{owner}`) == "Approved"
 }
 
+test "each check applies to a translation that's kept, borrowed or loaded, and its text stays" {
+  (source, text) = each(
+    (`Hi {$name}`, "Salut"),
+    (`Hi %{name}`, `Salut {name}`),
+    (files, `{n, plural, one {# fichier}}`),
+    (files, `{n, plural, un {# fichier} other {# fichiers}}`),
+    (files, `{n, plural, other {d'# fichiers}}`),
+  )
+  var desk = Desk(Review.new(catalog_with("{source}!"), catalog_with(source), catalog_with(text)))
+  expect desk.press(each("k", "1\r")).contains("Not approved.") and desk.approved("a") is none
+
+  desk = Desk(Review.new(catalog_with(source), catalog_with(source), catalog_with(text)))
+  expect desk.press("e").contains("a (faulty)") and desk.app.draft == text
+  expect desk.app.review.approved_catalog().is_empty()
+}
+
 // This doesn't use the program's own scanner. The sample has just these two placeholders.
 fn has_same_placeholders(source: Str, text: Str) -> Bool {
   [`{name}`, `{user}`].all(name => source.contains(name) == text.contains(name))
@@ -291,6 +307,9 @@ table Scrap | text: Str {
   format    | `{a:`
   choice    | `{n, plural, =1`
   printf    | "%(a)"
+  percent   | "%"
+  variable  | `{$`
+  quote     | "'"
 }
 
 type Scraps = List<Scrap> where it.size <= 8
@@ -307,6 +326,7 @@ test "any texts can be shown, kept and borrowed, and what she approves is there 
     existing["{number}"] = (translated + before).map(scrap => scrap.text).join("")
   }
 
+  for _, source in new_sources { expect refusal(source, source) is none }
   var desk = Desk(Review.new(old_sources, new_sources, existing))
   for _ in rows {
     for key in ["k", "1", "\r", escape, down] { _ = desk.press(key) }
