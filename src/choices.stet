@@ -54,6 +54,8 @@ fn has_quote(text: Str) -> Bool {
 }
 
 fn first_wrong_label(choices: [Choice]) -> Fault? {
+  claim (result is none) == every choice in choices { wrong_label(choice) is none }
+
   for choice in choices {
     if wrong_label(choice) is some(label) { return :wrong_label(title(choice), label) }
   }
@@ -62,6 +64,8 @@ fn first_wrong_label(choices: [Choice]) -> Fault? {
 }
 
 fn first_without_other(choices: [Choice]) -> Fault? {
+  claim (result is none) == every choice in choices { labels(choice).has("other") }
+
   for choice in choices {
     if not labels(choice).has("other") { return :no_other(title(choice)) }
   }
