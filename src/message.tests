@@ -168,6 +168,12 @@ test "a choice at any depth is refused just for a kind of fault that its source 
   expect refusal(text, text) is none
 }
 
+test "a choice that has lost its comma and all its arms isn't taken for a format" {
+  kind = each(Kind.all).name
+  text = "\{n, {kind}{each("", " ", " other", ": # fichiers")}}"
+  expect refusal(`{n, plural, other {#}}`, text) == :broken_choice(:no_other("{kind} \{n}"))
+}
+
 test "an offset only starts a plural, and nothing follows its last arm" {
   broken = each(
     `{n, plural, one {} offset:1 few {} other {}}`,
