@@ -249,8 +249,13 @@ fn read_choice_opening(text: Str, start: Size) -> (Choice, Size)? {
   (name, after_name) = try read_signed_name(text, start + 1, "$")
   if text.get(after_name) != ',' { return none }
   (kind, after_kind) = try read_name(text, after_name + 1)
-  if text.get(after_kind) != ',' or not choice_kinds.has(kind) { return none }
-  (Choice { name, kind }, after_kind + 1)
+  if not choice_kinds.has(kind) { return none }
+  if text.get(after_kind) == ',' { return (Choice { name, kind }, after_kind + 1) }
+
+  // Without its comma, one that has arms is a malformed format. One that has none, as in
+  // `{n, plural}`, would pass for a sound format.
+  if text.get(end_of_format(text, after_kind)) != '}' { return none }
+  (Choice { name, kind }, after_kind)
 }
 
 // Reads the `{total:` of `{total:{width}}`, and returns the name and where that ends.

@@ -152,7 +152,7 @@ pub spec fn is_choice(text: [u8], name: Name) -> Bool {
   kind = name_at(text, name.after + 1) else return false
   word = text[kind.start..kind.end]
   byte_is(text, name.after, ',')
-    and byte_is(text, kind.after, ',')
+    and (byte_is(text, kind.after, ',') or byte_is(text, format_end(text, kind.after), '}'))
     and (word == "plural" or word == "select" or word == "selectordinal")
 }
 
