@@ -39,7 +39,7 @@ earlier and that fails them is faulty: it waits and isn't exported, and `e` open
 
 - It has just the source's placeholders. `{name}`, `{$name}`, `{{name}}`, `{{- name}}`, `{{{name}}}`
   and `%(name)s` all differ, and spaces inside the braces don't matter. A placeholder may have a
-  format, or be an ICU choice: a `plural`, `select` or `selectordinal`.
+  format, and one in single braces may be an ICU choice: a `plural`, `select` or `selectordinal`.
 - If the source always writes `%{name}`, so does the translation. `%%` is just text, and a `%` that
   only the translation has is free.
 - Each choice, at any depth, has an `other` arm.
