@@ -1,9 +1,11 @@
 # Notes
 
 ## Open questions about the spec
-- **Does an apostrophe in a source with no choice excuse one in a translation that has a choice?**
-  No. `{n} files in '{folder}'` has no fault by itself, and a plural that copied those apostrophes
-  wouldn't be filled in. She can write `’` or `''`, or leave the choice out.
+- **Is an object or a list exported if the new source has no message inside it?** Yes, empty. Only
+  an object that's emptied by leaving out what's waiting or held back is dropped.
+- **What if a plural form that I need has no place of its own,** because its key holds an object or a
+  list, or another key already gives its id? The new source is refused, like one that gives an id
+  twice, since one of the two couldn't be exported where the application looks for it.
 
 ## Rules that must always hold
 1. An approved translation has exactly its source's named placeholders, in a form that the
@@ -12,11 +14,27 @@
 3. An exact earlier match always ranks above an approximate one.
 4. A number is changed for me only when there's no doubt which one it is, and nothing else is.
 5. The count of words waiting covers every message that isn't approved, even those that I deferred.
-6. None of my translations is lost, even when a check gets stricter, and the files that I load are
-   never changed.
+6. None of my translations is lost, even when a check gets stricter or a catalog's shape or my list of
+   forms changes, and the files that I load are never changed.
 7. A copy of the source can always be approved.
+8. Every exported translation is an approved one, at just the place where the application looks for
+   that message, even in a list.
+9. Each plural form that I need is approved for its present wording, or is counted as waiting.
 
 ## Other rules
+- A catalog is an object at its top. One that repeats a key in an object is refused, even if the ids
+  inside differ, since the application would see only one of them. A note's key may be repeated.
+- A description is shown only if it's a text, and only with the key that's in the same object as its
+  note. A plural form that takes its wording from `X_other` doesn't take its description.
+- `@@locale` is exported as the existing file has it, whatever it holds.
+- `--plurals` may name a form twice. Giving it isn't a decision, so the forms are remembered only once
+  the review is saved, and an export doesn't save it.
+- An existing translation of a form that the old source's family lacks is recorded as made for that
+  `X_other`, even if I don't need the form or no forms are known yet, so that it's approved when I do.
+  With no forms known, that's only for an id that the new source doesn't have. One that an earlier
+  version saved has no known wording, so it has to be reviewed.
+- The warning about a form that would be left out stays on the screen until the first move or
+  decision. An export prints it to standard error.
 - An existing translation of unchanged wording counts as approved if it passes the same checks as a
   new one. One whose id isn't in the old source has no known wording, so it has to be reviewed.
 - An empty text in the existing file means "not translated". A blank translation can be approved only
@@ -63,6 +81,7 @@
 - A save never replaces a file that isn't a saved review, or one that someone else has changed since
   it was read. While saving fails, the screen says so and `q` doesn't leave. Ctrl-C does, and prints
   that session's approvals.
-- An export leaves out every message that's waiting, and won't overwrite any of the other four files.
+- An export won't overwrite any of the other four files. It mentions what it held back only if that's
+  something, and one waiting message holds back the whole of the outermost list that it's in.
 - The exit code is 0 after `q` or an export, 130 after Ctrl-C, 1 if a file or the terminal can't be
   used, and 2 for a wrong command line.
