@@ -180,6 +180,21 @@ test "a file that's missing or damaged is named" with scenarios {
   })
 }
 
+test "a file that gives an id twice, or a number for a text, is named with the id" with scenarios {
+  name = each("old.json", "new.json", "fr.json")
+  (contents, reason) = each(
+    (`{"a.b":"x","a":{"b":"y"}}`, "it gives a.b twice"),
+    (`{"menu":{"size":3}}`, "it has a number, a boolean or null for menu.size"),
+  )
+  with_sample_files(() => {
+    write_file(name, contents)
+    expect run_command(arguments) == CommandResult {
+      exit_code: 1,
+      stderr: "restale: {name} isn't a JSON object of ids and texts: {reason}\n",
+    }
+  })
+}
+
 test "it says so if there's no terminal" with scenarios {
   with_sample_files(() => {
     result = run_command(arguments)

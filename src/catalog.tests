@@ -1,0 +1,43 @@
+test "a catalog reads back as it was written" (catalog: Catalog) {
+  expect parse(encode(catalog)) == catalog
+}
+
+test "a catalog keeps its order" {
+  expect parse(`{"b": "1", "a": "2"}`).keys() == ["b", "a"]
+  expect parse("\u{feff}\{}").is_empty()
+}
+
+test "an id is the keys and the list positions, joined by dots" {
+  texts = parse(`{"file": {"save": "1"}, "tips": ["2", {"a.b": ["3"]}], "": {"": "4"}, "no": []}`)
+  expect texts.keys() == ["file.save", "tips.0", "tips.1.a.b.0", "."]
+  expect texts.values() == ["1", "2", "3", "4"]
+}
+
+test "what isn't a JSON object is refused" {
+  expect parse(each("", "[]", `"a"`, `{"a": "b"`)) fails :unreadable(_)
+  expect parse(each(`{"a": "\ud83d"}`, `{"\ud83d": "a"}`)) fails :half_character
+}
+
+test "an id that's given twice is named" {
+  contents = each(
+    `{"a.0": "1", "a.0": "2"}`,
+    `{"a.0": "1", "a": {"0": "1"}}`,
+    `{"a": ["1"], "a.0": "2"}`,
+    `{"a": {"0": "1"}, "a": {"0": "2"}}`,
+    `{"a": {"0": {"b": "1"}, "0": {"c": "2"}}}`,
+  )
+  expect parse(contents) fails :repeated("a.0")
+}
+
+test "a number, a boolean or null for a text is named" {
+  value = each("1", "true", "null")
+  expect parse("\{\"a\": {value}}") fails :not_text("a")
+  expect parse("\{\"a\": \{\"b\": [\"c\", {value}]}}") fails :not_text("a.b.1")
+}
+
+fn nested(levels: Size) -> Text { `{"a":`.repeat(levels) + `"b"` + `}`.repeat(levels) }
+
+test "a catalog may nest 100 levels deep" {
+  expect parse(nested(100)).size == 1
+  expect parse(nested(each(101, 100_000))) fails :too_deep(_)
+}
