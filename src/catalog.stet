@@ -1,8 +1,12 @@
 // The files that an application ships: JSON objects that hold texts, objects and lists.
 import json
+import ./shape { Members, Shape }
 
 // The text of each message, by its id, which is its keys and list positions joined by dots.
 pub type Catalog = Map<Text, Text>
+
+// What a catalog's file holds.
+pub data Document { shape: Shape, texts: Catalog }
 
 // Why a file isn't a catalog.
 pub type Fault =
@@ -24,46 +28,47 @@ pub Fault is Shown {
   }
 }
 
-pub fn parse(contents: [u8]) -> Catalog {
+pub fn parse(contents: [u8]) -> Document {
   // Some editors on Windows begin a file with a byte-order mark.
   source = contents.strip_prefix("\u{feff}") else contents
 
   // Repeats and depth are checked below, where the id is known.
   options = json.Options { allow_duplicates: true, keep_deeper_raw: true }
+  file = json.parse_with(source, options) catch e { fail Fault.unreadable(e) }
+  if json.has_lone_surrogate(source) { fail Fault.half_character }
+  members = file.root().entries() catch e { fail Fault.unreadable(e) }
   var texts = Catalog()
-  {
-    file = json.parse_with(source, options)
-    if json.has_lone_surrogate(source) { fail Fault.half_character }
-    read_object(file.root().entries(), "", edit texts)
-  } catch json.Error(e) {
-    fail Fault.unreadable(e)
-  }
-
-  texts
+  shape = read_object(members, "", edit texts)
+  Document { shape, texts }
 }
 
 // `prefix` is what the id of each member begins with.
-fn read_object(members: json.Members, prefix: Str, edit texts: Catalog) {
-  var keys = Set<Text>()
+fn read_object(members: json.Members, prefix: Str, edit texts: Catalog) -> Shape {
+  var shapes = Members()
   for member in members {
-    id = "{prefix}{member.name}"
-    read_value(member.value, id, edit texts)
-    if not keys.add(member.name) { fail Fault.repeated(id) }
+    shape = read_value(member.value, "{prefix}{member.name}", edit texts)
+    if shapes.put(member.name, shape) is not none { fail Fault.repeated("{prefix}{member.name}") }
   }
+
+  :object(shapes)
 }
 
-fn read_value(node: json.Node, id: Str, edit texts: Catalog) {
+fn read_value(node: json.Node, take id: Text, edit texts: Catalog) -> Shape {
   match node.value() {
-    :text(text) => if texts.put(id, text) is not none { fail Fault.repeated(id) }
-    :list(items) => for position, item in items.list() {
-      read_value(item, "{id}.{position}", edit texts)
+    :text(text) => {
+      if texts.put(id, text) is not none { fail Fault.repeated(id) }
+      :text(id)
+    }
+    :list(items) => {
+      var shapes = List<Shape>()
+      for item in items {
+        shapes.push(read_value(item, "{id}.{shapes.size}", edit texts))
+      }
+
+      :list(shapes)
     }
     :object(members) => read_object(members, "{id}.", edit texts)
     :raw => fail Fault.too_deep(id)
     :number(_) | :bool(_) | :null | :missing => fail Fault.not_text(id)
   }
 }
-
-pub fn encode(catalog: Catalog) -> Text { json.pretty(json.encode(catalog)) + "\n" }
-
-pub proof fn reads_back(catalog: Catalog) { claim json.decode<Catalog>(encode(catalog)) == catalog }

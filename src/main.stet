@@ -8,10 +8,11 @@ import screen_io { ScreenIo }
 import terminal
 import extra/term_ui as ui
 import ./app { App }
-import ./catalog { Catalog }
+import ./catalog { Document }
 import ./review { Review }
 import ./saved { Saved }
 import ./saving { SaveFile }
+import ./shape { Shape }
 import ./view
 
 // Reviews the translations that a new release has left behind.
@@ -36,7 +37,7 @@ const time_to_stop = 5s
 
 type Failure { message: LogLine }
 
-fn load_catalog(file: cli.File) -> Catalog {
+fn load_catalog(file: cli.File) -> Document {
   contents = io.read(file.path()) catch e { fail Failure { message: "can't read {e}" } }
   catalog.parse(contents) catch e {
     fail Failure { message: "{file} isn't a JSON object of ids and texts: {e}" }
@@ -93,11 +94,11 @@ fn finish(review: Review, edit file: SaveFile) {
   Console.print(saving.summary(review, file))
 }
 
-fn export(review: Review, target: cli.File, options: Options) {
+fn export(review: Review, shape: Shape, target: cli.File, options: Options) {
   // It writes the approved translations, and not over a file that was loaded.
   claim never uses files except [files.read, io.save]
   claim before io.save(path, contents, _) {
-    contents == catalog.encode(review.approved_catalog())
+    contents == shape.export(review.approved_catalog()).encode()
       and io.is_same_file(path, options.old_sources.path()) returned false
       and io.is_same_file(path, options.new_sources.path()) returned false
       and io.is_same_file(path, options.existing.path()) returned false
@@ -106,6 +107,7 @@ fn export(review: Review, target: cli.File, options: Options) {
   }
 
   approved = review.approved_catalog()
+  exported = shape.export(approved)
   {
     for input in [options.old_sources, options.new_sources, options.existing, options.out] {
       if io.is_same_file(target.path(), input.path()) {
@@ -118,13 +120,18 @@ fn export(review: Review, target: cli.File, options: Options) {
       fail Failure { message: "the export would take the place of {options.out}" }
     }
 
-    io.save(target.path(), catalog.encode(approved))
+    io.save(target.path(), exported.encode())
   } catch io.Error(e) {
     fail Failure { message: "can't export: {e}" }
   }
 
-  count = approved.size.with_noun("translation", "translations")
-  Console.print("Exported {count}. {review.describe_waiting()}")
+  count = exported.texts().size
+  var report = "Exported {count.with_noun("translation", "translations")}"
+  if count < approved.size {
+    report.add(", and held back {(approved.size - count).with_commas()} in unfinished lists")
+  }
+
+  Console.print("{report}. {review.describe_waiting()}")
 }
 
 fn run(options: Options) -> u8 {
@@ -132,9 +139,9 @@ fn run(options: Options) -> u8 {
   new_sources = load_catalog(options.new_sources)
   existing = load_catalog(options.existing)
   var (earlier, file) = load_saved(options.out)
-  review = Review.new(old_sources, new_sources, existing, earlier)
+  review = Review.new(old_sources.texts, new_sources.texts, existing.texts, earlier)
   if options.export is some(target) {
-    export(review, target, options)
+    export(review, new_sources.shape, target, options)
     return 0
   }
 

@@ -202,8 +202,8 @@ test "it says so if there's no terminal" with scenarios {
   })
 }
 
-fn exported() -> Catalog {
-  catalog.parse(read_file("fr.new.json") else panic("it wasn't exported"))
+fn exported() -> catalog.Catalog {
+  samples.texts_of(read_file("fr.new.json") else panic("it wasn't exported"))
 }
 
 test "an export has only what's approved for the wording that the new source has now"
@@ -272,4 +272,70 @@ test "an export doesn't take the place of a review that hasn't been saved yet" w
 
 test "an export is written whole or not at all" with scenarios {
   with_sample_files(() => scenarios.check_all_or_nothing("{arguments} --export fr.new.json"))
+}
+
+// Runs a scene on a machine that has these catalogs.
+fn with_files(old_sources: Str, new_sources: Str, existing: Str, scene: fn()) {
+  scenarios.run(main, autostart: false, () => {
+    write_file("old.json", old_sources)
+    write_file("new.json", new_sources)
+    write_file("fr.json", existing)
+    scene()
+  })
+}
+
+// Exports, and expects this file, apart from its layout.
+fn expect_export(expected: Str) -> CommandResult {
+  result = run_command("{arguments} --export fr.new.json")
+  expect result.exit_code == 0
+  expect read_file("fr.new.json") == json.pretty(expected) + "\n"
+  result
+}
+
+fn expect_shown(process: HostProcess, texts: [Str]) {
+  expect texts.filter(text => not screen(process).contains(text)) == []
+}
+
+test "a nested release is matched with a flat translation by its ids" with scenarios {
+  old_sources = `{"file":{"save":"Save","delete":"Delete this file"}}`
+  new_sources =
+    `{"file":{"save":"Save","delete":"Delete this file now"},"help":{"title":"Get help"}}`
+  existing = `{"file.save":"Enregistrer","file.delete":"Supprimer ce fichier"}`
+  with_files(old_sources, new_sources, existing, () => {
+    _ = expect_export(`{"file":{"save":"Enregistrer"}}`)
+    process = start("6 words waiting")
+    expect_shown(process, ["✓ file.save", "~ file.delete", "+ help.title"])
+    press(process, "k", "Approved file.delete")
+    quit(process)
+    _ = expect_export(`{"file":{"save":"Enregistrer","delete":"Supprimer ce fichier"}}`)
+  })
+}
+
+test "a key is exported as the new source spells it, dots and all" with scenarios {
+  source = `{"a.b":{"c":"Yes"},"Try again.":"Try again."}`
+  with_files(source, source, `{"a":{"b.c":"Oui"},"Try again.":"Réessayez."}`, () => {
+    _ = expect_export(`{"a.b":{"c":"Oui"},"Try again.":"Réessayez."}`)
+  })
+}
+
+test "a list is held back until all of it is approved" with scenarios {
+  old_sources = `{"tips":["Drag a file","Press Enter"]}`
+  new_sources = `{"tips":["Drag a file","Pick a folder","Press Enter"]}`
+  with_files(
+    old_sources,
+    new_sources,
+    `{"tips":["Glissez un fichier","Appuyez sur Entrée"]}`,
+    () => {
+      expect expect_export(`{}`).stdout
+        == "Exported 0 translations, and held back 1 in unfinished lists. 5 words waiting in 2 messages.\n"
+      process = start("5 words waiting")
+      expect_shown(process, ["✓ tips.0", "~ tips.1", "+ tips.2"])
+      press(process, "e\x15Choisissez un dossier\r", "1     exact from tips.1")
+      press(process, "1\r", "Nothing is waiting")
+      quit(process)
+      expect expect_export(
+        `{"tips":["Glissez un fichier","Choisissez un dossier","Appuyez sur Entrée"]}`
+      ).stdout == "Exported 3 translations. 0 words waiting in 0 messages.\n"
+    },
+  )
 }

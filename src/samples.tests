@@ -32,8 +32,10 @@ pub const french_json = `
   }
   `
 
+pub fn texts_of(contents: Str) -> catalog.Catalog { catalog.parse(contents).texts }
+
 pub fn review_of(old_sources: Str, new_sources: Str, existing: Str) -> Review {
-  Review.new(catalog.parse(old_sources), catalog.parse(new_sources), catalog.parse(existing))
+  Review.new(texts_of(old_sources), texts_of(new_sources), texts_of(existing))
 }
 
 pub fn french_review() -> Review { review_of(old_json, new_json, french_json) }

@@ -1,11 +1,10 @@
-import ./catalog
 import ./review { Review }
-import ./samples { french_json, french_review, new_json, old_json, review_of }
+import ./samples { french_json, french_review, new_json, old_json, review_of, texts_of }
 
 // Saves `review`, and starts another session on that file.
 fn resumed(review: Review, old_sources: Str, new_sources: Str, existing: Str) -> Review {
   file = decode(review.to_saved().encode())
-  Review.new(catalog.parse(old_sources), catalog.parse(new_sources), catalog.parse(existing), file)
+  Review.new(texts_of(old_sources), texts_of(new_sources), texts_of(existing), file)
 }
 
 test "the file has each translation with its wording, and the count of words waiting" {
