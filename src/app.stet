@@ -1,4 +1,5 @@
 // The state of the interface, and what the translator can do to it. This module doesn't draw.
+import ./catalog { Hints }
 import ./memory { Memory }
 import ./message { Message, Refusal }
 import ./placeholders { Mismatch }
@@ -10,6 +11,7 @@ pub type Notice = done(Text) | problem(Text)
 
 pub type App {
   pub readonly review: Review,
+  pub readonly hints: Hints,
   memory: Memory,
   // The positions of the review's messages, in the order that they're listed. It's fixed at the
   // start, so that rows don't move while she works.
@@ -49,7 +51,7 @@ spec fn App.has_fresh_suggestions(self) -> Bool {
   are_fresh(@suggestions, @memory, @review, @queue.get(@selected))
 }
 
-pub fn App.new(take review: Review) -> App {
+pub fn App.new(take review: Review, take hints: Hints = Hints()) -> App {
   claim identical(result.review, review) and result.has_fresh_suggestions()
 
   // The queue lists every message once.
@@ -58,7 +60,7 @@ pub fn App.new(take review: Review) -> App {
 
   var queue: List<Size> = List.filled_by(review.messages.size, position => position)
   queue.sort_by_int(position => urgency(review.messages[position]))
-  var app = App { memory: Memory.new(review), review, queue }
+  var app = App { memory: Memory.new(review), review, hints, queue }
   if app.row_count() > 0 { app.go_to(0) }
   app
 }

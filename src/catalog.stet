@@ -6,7 +6,16 @@ import ./shape { Members, Shape }
 pub type Catalog = Map<Text, Text>
 
 // What a catalog's file holds.
-pub data Document { shape: Shape, texts: Catalog }
+pub data Document {
+  shape: Shape = :object(Members()),
+  texts: Catalog = Catalog(),
+  hints: Hints = Hints(),
+  locale: Text? = none,  // its top-level "@@locale", as JSON
+}
+
+// What's shown with a message, besides its wording.
+pub data Hint { description: Text? = none }
+pub type Hints = Map<Text, Hint>
 
 // Why a file isn't a catalog.
 pub type Fault =
@@ -32,42 +41,59 @@ pub fn parse(contents: [u8]) -> Document {
   // Some editors on Windows begin a file with a byte-order mark.
   source = contents.strip_prefix("\u{feff}") else contents
 
-  // Repeats and depth are checked below, where the id is known.
+  // Repeats and depth are checked below, where the id is known, and not inside a note.
   options = json.Options { allow_duplicates: true, keep_deeper_raw: true }
   file = json.parse_with(source, options) catch e { fail Fault.unreadable(e) }
   if json.has_lone_surrogate(source) { fail Fault.half_character }
   members = file.root().entries() catch e { fail Fault.unreadable(e) }
-  var texts = Catalog()
-  shape = read_object(members, "", edit texts)
-  Document { shape, texts }
+  var document = Document { locale: file.root().get("@@locale")?.json() }
+  document.shape = read_object(members, "", edit document)
+  document
 }
 
 // `prefix` is what the id of each member begins with.
-fn read_object(members: json.Members, prefix: Str, edit texts: Catalog) -> Shape {
-  var shapes = Members()
+fn read_object(members: json.Members, prefix: Str, edit document: Document) -> Shape {
+  var shapes = Members(), notes = List<json.Member>()
   for member in members {
-    shape = read_value(member.value, "{prefix}{member.name}", edit texts)
+    if is_note(member) {
+      notes.push(member)
+      continue
+    }
+
+    shape = read_value(member.value, "{prefix}{member.name}", edit document)
     if shapes.put(member.name, shape) is not none { fail Fault.repeated("{prefix}{member.name}") }
+  }
+
+  for note in notes {
+    if shapes.get(note.name[1..]) is some(:text(id))
+        and note.value.at("description").as_text() is some(description) {
+      document.hints[id] = Hint { description }
+    }
   }
 
   :object(shapes)
 }
 
-fn read_value(node: json.Node, take id: Text, edit texts: Catalog) -> Shape {
+fn is_note(member: json.Member) -> Bool {
+  member.name.starts_with("@@")
+    or (member.name.starts_with("@") and member.value.value() is :object(_))
+}
+
+fn read_value(node: json.Node, take id: Text, edit document: Document) -> Shape {
   match node.value() {
     :text(text) => {
-      if texts.put(id, text) is not none { fail Fault.repeated(id) }
+      if document.texts.put(id, text) is not none { fail Fault.repeated(id) }
       :text(id)
     }
     :list(items) => {
       var shapes = List<Shape>()
       for item in items {
-        shapes.push(read_value(item, "{id}.{shapes.size}", edit texts))
+        shapes.push(read_value(item, "{id}.{shapes.size}", edit document))
       }
 
       :list(shapes)
     }
-    :object(members) => read_object(members, "{id}.", edit texts)
+    :object(members) => read_object(members, "{id}.", edit document)
     :raw => fail Fault.too_deep(id)
     :number(_) | :bool(_) | :null | :missing => fail Fault.not_text(id)
   }

@@ -38,3 +38,32 @@ test "a catalog may nest 100 levels deep" {
   expect parse(nested(100)).texts.size == 1
   expect parse(nested(each(101, 100_000))) fails :too_deep(_)
 }
+
+test "a note isn't a message, whatever is inside" {
+  inside = each("12", "null", `"a"`, `["a", true]`, `{"a": 1, "a": 2}`, nested(200))
+  document = parse("\{\"@@a\": {inside}, \"b\": [\{\"@c\": \{\"description\": {inside}}}]}")
+  expect document.texts.is_empty() and document.hints.is_empty()
+}
+
+test "a key with one @ is a note only if it holds an object" {
+  expect parse(`{"@a": "1", "@b": ["2"], "c@": {"d": "3"}}`).texts.keys() == ["@a", "@b.0", "c@.d"]
+  expect parse(`{"@a": 1}`) fails :not_text("@a")
+}
+
+test "a description goes with the text that's beside it, before or after" {
+  document = parse(`
+    {
+      "@open": {"description": "1"},
+      "open": "",
+      "@menu.save": {"description": "not beside it"},
+      "@menu": {"description": "not a text"},
+      "menu": {"open": "", "@open": {"description": "2"}, "save": "", "@save": {"description": 3}}
+    }
+    `)
+  expect document.hints.map((id, hint) => (id, hint.description)).sorted_by(pair => pair.0)
+    == [("menu.open", "2"), ("open", "1")]
+}
+
+test "only a locale at the top is the file's" {
+  expect parse(`{"a": {"@@locale": "fr"}}`).locale is none
+}

@@ -94,11 +94,11 @@ fn finish(review: Review, edit file: SaveFile) {
   Console.print(saving.summary(review, file))
 }
 
-fn export(review: Review, shape: Shape, target: cli.File, options: Options) {
+fn export(review: Review, shape: Shape, locale: Str?, target: cli.File, options: Options) {
   // It writes the approved translations, and not over a file that was loaded.
   claim never uses files except [files.read, io.save]
   claim before io.save(path, contents, _) {
-    contents == shape.export(review.approved_catalog()).encode()
+    contents == shape.export(review.approved_catalog()).encode(locale)
       and io.is_same_file(path, options.old_sources.path()) returned false
       and io.is_same_file(path, options.new_sources.path()) returned false
       and io.is_same_file(path, options.existing.path()) returned false
@@ -120,7 +120,7 @@ fn export(review: Review, shape: Shape, target: cli.File, options: Options) {
       fail Failure { message: "the export would take the place of {options.out}" }
     }
 
-    io.save(target.path(), exported.encode())
+    io.save(target.path(), exported.encode(locale))
   } catch io.Error(e) {
     fail Failure { message: "can't export: {e}" }
   }
@@ -141,11 +141,11 @@ fn run(options: Options) -> u8 {
   var (earlier, file) = load_saved(options.out)
   review = Review.new(old_sources.texts, new_sources.texts, existing.texts, earlier)
   if options.export is some(target) {
-    export(review, new_sources.shape, target, options)
+    export(review, new_sources.shape, existing.locale, target, options)
     return 0
   }
 
-  var app = App.new(review)
+  var app = App.new(review, new_sources.hints)
   ending = run_on_screen(edit app, edit file)
   finish(app.review, edit file)
   match ending {

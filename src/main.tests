@@ -339,3 +339,26 @@ test "a list is held back until all of it is approved" with scenarios {
     },
   )
 }
+
+test "a note's description is shown, and only the existing file's locale is exported"
+    with scenarios {
+  new_sources = `{"@@locale":"en","open":"Open",`
+    + `"@open":{"description":"A verb, on a button","placeholders":{},"max":12}}`
+  with_files(
+    `{"@@locale":"en","open":"Open"}`,
+    new_sources,
+    `{"open":"Ouvrir","@@locale":"fr"}`,
+    () => {
+      expect_shown(start("1 of 1 approved"), ["0 words waiting", "Note  A verb, on a button"])
+      expect expect_export(`{"@@locale":"fr","open":"Ouvrir"}`).stdout
+        .starts_with("Exported 1 translation.")
+
+      write_file("fr.json", `{"open":"Ouvrir","@@author":"Ann","@open":{"description":"Un verbe"}}`)
+      _ = expect_export(`{"open":"Ouvrir"}`)
+      for alone in [`{"@@locale":"f\"r"}`, `{"@@locale":["fr",null]}`] {
+        write_file("fr.json", alone)
+        _ = expect_export(alone)
+      }
+    },
+  )
+}

@@ -59,8 +59,14 @@ fn fill_whole(shape: Shape, approved: Catalog) -> Shape? {
   }
 }
 
-pub fn Shape.encode(self) -> Text {
-  written = json.encode_deep(self) catch _ { panic("a catalog that's too deep isn't loaded") }
+// Returns the file for an export. If there's a `locale`, which is JSON, the file begins with it.
+pub fn Shape.encode(self, locale: Str? = none) -> Text {
+  var written = json.encode_deep(self) catch _ { panic("a catalog that's too deep isn't loaded") }
+  if locale is some(value) {
+    comma = if written == `{}` { "" } else { "," }
+    written.insert(1, "\"@@locale\":{value}{comma}")
+  }
+
   json.pretty(written) + "\n"
 }
 

@@ -37,5 +37,5 @@ test "a flat catalog is written as a plain object, and reads back as it was" (te
   for id, _ in texts { members[id] = :text(id) }
   written = Shape.object(members).export(texts).encode()
   expect written == json.pretty(json.encode(texts)) + "\n"
-  expect catalog.parse(written).texts == texts
+  expect catalog.parse(written).texts == texts.filter((id, _) => not id.starts_with("@@"))
 }

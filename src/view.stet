@@ -2,6 +2,7 @@
 import extra/term_ui as ui
 import extra/tui { Run, Style }
 import ./app { App, Notice, explain }
+import ./catalog { Hint }
 import ./highlight
 import ./message { Message, Status, refusal }
 import ./numbers { Carry }
@@ -119,7 +120,7 @@ fn details(app: App) {
   // Each message has its own component, so that it starts at its top.
   ui.panel(title, width: :fill, padding: (1, 0), () => ui.component(message.id, () => {
     ui.scroll("details", takes_focus: false, () => {
-      wordings(message)
+      wordings(message, app.hints.get(message.id) else Hint {})
       ui.separator()
       if app.suggestions.is_empty() { ui.text("No earlier translation is close.", style: muted) }
       for rank, found in app.suggestions { suggestion(rank, found, message.source) }
@@ -138,7 +139,7 @@ fn details(app: App) {
 }
 
 // Shows the new wording, how it differs from the one that she translated, and her translation.
-fn wordings(message: Message) {
+fn wordings(message: Message, hint: Hint) {
   current = message.history.last()
   if current?.source is some(before) and before != message.source {
     changes = highlight.changes(before, message.source)
@@ -149,6 +150,7 @@ fn wordings(message: Message) {
     field("Now", [Run { text: message.source }])
   }
 
+  if hint.description is some(description) { field("Note", [Run { text: description }]) }
   ui.label("")
   translation = current else return field("Yours", [Run { text: "none yet", style: muted }])
   field("Yours", [Run { text: translation.text }])
