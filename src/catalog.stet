@@ -14,7 +14,11 @@ pub data Document {
 }
 
 // What's shown with a message, besides its wording.
-pub data Hint { description: Text? = none }
+pub data Hint {
+  description: Text? = none,
+  wording_from: Text? = none,  // the id that a plural form takes its wording from, if it has none
+}
+
 pub type Hints = Map<Text, Hint>
 
 // Why a file isn't a catalog.

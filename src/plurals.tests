@@ -1,0 +1,73 @@
+import json
+import ./catalog
+
+test parse {
+  "other"              => [:other]
+  "other,many,few,one" => [:one, :few, :many, :other]
+  "one,one,other"      => [:one, :other]
+  "one,few"            => none
+  "un,other"           => none
+  "One,other"          => none
+  "one,,other"         => none
+  ""                   => none
+}
+
+const polish: Forms = [:one, :few, :many, :other]
+
+// The source as it is for her language, on one line.
+fn expanded(source: Str, hers: Forms) -> Text {
+  document = expand(catalog.parse(source), hers)
+  expect document.shape.texts().map(id => copy id) == document.texts.keys()
+  json.parse(document.shape.export(document.texts).encode()).json()
+}
+
+test "a family has her forms in order, where its first key was" {
+  expect expanded(
+    `{"a": "A", "n_two": "2", "b": "B", "n_other": "N", "n_many": "M", "n_one": "1"}`,
+    polish,
+  ) == `{"a":"A","n_one":"1","n_few":"N","n_many":"M","n_other":"N","b":"B"}`
+}
+
+test "a family has zero if her language or the source does" {
+  expect expanded(`{"n_one": "1", "n_other": "N", "n_zero": "0"}`, [:other])
+    == `{"n_zero":"0","n_other":"N"}`
+  expect expanded(`{"n_one": "1", "n_other": "N"}`, [:zero, :other])
+    == `{"n_zero":"N","n_other":"N"}`
+}
+
+test "a family may be at any depth, and its stem may be anything" {
+  source = `{"a": [{"b.n_one_one": "1", "b.n_one_other": "N"}], "_one": "1", "_other": "N"}`
+  expect expanded(source, [:few, :other])
+    == `{"a":[{"b.n_one_few":"N","b.n_one_other":"N"}],"_few":"N","_other":"N"}`
+  expect expand(catalog.parse(source), [:few, :other]).hints["a.0.b.n_one_few"].wording_from
+    == "a.0.b.n_one_other"
+}
+
+test "keys that aren't a family stay as they are" {
+  source = each(
+    `{"kind_other":"N","kind_two":"2"}`,
+    `{"n_one":"1","n_two":"2"}`,
+    `{"one":"1","other":"N"}`,
+    `{"n_ordinal_one":"1st","n_ordinal_two":"2nd","n_ordinal_other":"Nth"}`,
+    `{"a":{"n_one":"1"},"a.n_other":"N"}`,
+    `{"n_one":["1"],"n_other":"N"}`,
+    `{"n_one":"1","n_other":{"a":"N"}}`,
+  )
+  expect expanded(source, polish) == source
+  expect old_wordings(catalog.parse(source)) == catalog.parse(source).texts
+}
+
+test "a form that has no place of its own is refused, if she needs it" {
+  source = each(
+    `{"a":{"n_one":"1","n_other":"N","n_few":{"b":"B"}}}`,
+    `{"a":{"n_few":["B"],"n_one":"1","n_other":"N"}}`,
+    `{"a":{"n_one":"1","n_other":"N"},"a.n_few":"B"}`,
+  )
+  expect expanded(source, polish) fails Clash { id: "a.n_few" }
+  expect expanded(source, [:one, :other]) == source
+}
+
+test "an old wording is the source's own text for that id, or else its other form's" {
+  wordings = old_wordings(catalog.parse(`{"a": {"n_one": "1", "n_other": "N"}, "a.n_few": "F"}`))
+  expect Form.all.map(form => wordings["a.n_{form.name}"]) == ["N", "1", "N", "F", "N", "N"]
+}
