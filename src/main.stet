@@ -1,4 +1,4 @@
-// restale OLD NEW EXISTING OUT [--export FILE]
+// restale OLD NEW EXISTING OUT [--plurals FORMS] [--export FILE]
 //
 // Takes a translator through the messages whose source wording has changed.
 import cli
@@ -9,10 +9,11 @@ import terminal
 import extra/term_ui as ui
 import ./app { App }
 import ./catalog { Document }
+import ./plurals
+import ./release { Release }
 import ./review { Review }
 import ./saved { Saved }
 import ./saving { SaveFile }
-import ./shape { Shape }
 import ./view
 
 // Reviews the translations that a new release has left behind.
@@ -21,12 +22,17 @@ data Options {
   new_sources: cli.File,  // the source text of the new release
   existing: cli.File,     // the translations of OLD
   out: cli.File,          // where to save the review, and to resume it from
+  plurals: FormList?,     // your language's plural forms, such as one,few,many,other
   export: cli.File?,      // write just the approved translations to FILE, instead of reviewing
 }
 
+type FormList = Text
+  where plurals.parse(it) is not none,
+    "takes forms from zero, one, two, few, many and other, joined by commas, and needs other"
+
 Options is cli.Cli {
   old_sources as "OLD", new_sources as "NEW", existing as "EXISTING", out as "OUT"
-  export as "--export FILE"
+  plurals as "--plurals FORMS", export as "--export FILE"
 }
 
 // The saved review and the export are all that's ever written.
@@ -94,11 +100,11 @@ fn finish(review: Review, edit file: SaveFile) {
   Console.print(saving.summary(review, file))
 }
 
-fn export(review: Review, shape: Shape, locale: Str?, target: cli.File, options: Options) {
+fn export(release: Release, target: cli.File, options: Options) {
   // It writes the approved translations, and not over a file that was loaded.
   claim never uses files except [files.read, io.save]
   claim before io.save(path, contents, _) {
-    contents == shape.export(review.approved_catalog()).encode(locale)
+    contents == release.shape.export(release.review.approved_catalog()).encode(release.locale)
       and io.is_same_file(path, options.old_sources.path()) returned false
       and io.is_same_file(path, options.new_sources.path()) returned false
       and io.is_same_file(path, options.existing.path()) returned false
@@ -106,8 +112,8 @@ fn export(review: Review, shape: Shape, locale: Str?, target: cli.File, options:
       and io.is_within(path, options.out.path()) returned false
   }
 
-  approved = review.approved_catalog()
-  exported = shape.export(approved)
+  approved = release.review.approved_catalog()
+  exported = release.shape.export(approved)
   {
     for input in [options.old_sources, options.new_sources, options.existing, options.out] {
       if io.is_same_file(target.path(), input.path()) {
@@ -120,7 +126,7 @@ fn export(review: Review, shape: Shape, locale: Str?, target: cli.File, options:
       fail Failure { message: "the export would take the place of {options.out}" }
     }
 
-    io.save(target.path(), exported.encode(locale))
+    io.save(target.path(), exported.encode(release.locale))
   } catch io.Error(e) {
     fail Failure { message: "can't export: {e}" }
   }
@@ -131,7 +137,7 @@ fn export(review: Review, shape: Shape, locale: Str?, target: cli.File, options:
     report.add(", and held back {(approved.size - count).with_commas()} in unfinished lists")
   }
 
-  Console.print("{report}. {review.describe_waiting()}")
+  Console.print("{report}. {release.review.describe_waiting()}")
 }
 
 fn run(options: Options) -> u8 {
@@ -139,13 +145,19 @@ fn run(options: Options) -> u8 {
   new_sources = load_catalog(options.new_sources)
   existing = load_catalog(options.existing)
   var (earlier, file) = load_saved(options.out)
-  review = Review.new(old_sources.texts, new_sources.texts, existing.texts, earlier)
+  if options.plurals is some(list) { earlier.plurals = plurals.parse(list) }
+  release = Release.new(old_sources, new_sources, existing, earlier) catch clash {
+    fail Failure {
+      message: "{options.new_sources} gives {clash.id} twice: as one of your plural forms, and as something else",
+    }
+  }
+
   if options.export is some(target) {
-    export(review, new_sources.shape, existing.locale, target, options)
+    export(release, target, options)
     return 0
   }
 
-  var app = App.new(review, new_sources.hints)
+  var app = App.new(release.review, release.hints)
   ending = run_on_screen(edit app, edit file)
   finish(app.review, edit file)
   match ending {

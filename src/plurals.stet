@@ -1,9 +1,12 @@
 // i18next's plural keys, such as files_one and files_other, and the ones that her language needs.
+import json { Json }
 import ./catalog { Catalog, Document, Hint }
 import ./shape { Members, Shape }
 
 // A family's messages are in this order.
 pub type Form = zero | one | two | few | many | other
+
+pub Form is Json
 
 // The forms that her language has.
 pub type Forms = List<Form> where it.has(:other)
@@ -64,11 +67,13 @@ fn add_gaps(edit found: List<Gap>, shape: Shape) {
 
 // Returns the wording that each existing translation was made for. That covers the forms that she
 // doesn't need, since a save records their wording, and she may need them later.
-pub fn old_wordings(take old_sources: Document) -> Catalog {
+pub fn old_wordings(take old_sources: Document, new_sources: Catalog, hers: Forms?) -> Catalog {
   missing = gaps(old_sources)
   var wordings = take old_sources.texts
   for gap in missing {
-    if not wordings.has(gap.id) { wordings[gap.id] = copy wordings[gap.other_id] }
+    // With no forms known, a key of the new source is an ordinary message.
+    if wordings.has(gap.id) or (hers is none and new_sources.has(gap.id)) { continue }
+    wordings[gap.id] = copy wordings[gap.other_id]
   }
 
   wordings

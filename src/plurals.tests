@@ -1,4 +1,3 @@
-import json
 import ./catalog
 
 test parse {
@@ -54,7 +53,7 @@ test "keys that aren't a family stay as they are" {
     `{"n_one":"1","n_other":{"a":"N"}}`,
   )
   expect expanded(source, polish) == source
-  expect old_wordings(catalog.parse(source)) == catalog.parse(source).texts
+  expect old_wordings(catalog.parse(source), Catalog(), polish) == catalog.parse(source).texts
 }
 
 test "a form that has no place of its own is refused, if she needs it" {
@@ -68,6 +67,17 @@ test "a form that has no place of its own is refused, if she needs it" {
 }
 
 test "an old wording is the source's own text for that id, or else its other form's" {
-  wordings = old_wordings(catalog.parse(`{"a": {"n_one": "1", "n_other": "N"}, "a.n_few": "F"}`))
+  wordings = old_wordings(
+    catalog.parse(`{"a": {"n_one": "1", "n_other": "N"}, "a.n_few": "F"}`),
+    Catalog(),
+    polish,
+  )
   expect Form.all.map(form => wordings["a.n_{form.name}"]) == ["N", "1", "N", "F", "N", "N"]
+}
+
+test "with no forms known, a key of the new source has no old wording but its own" {
+  old_sources = catalog.parse(`{"n_one": "1", "n_other": "N"}`)
+  new_sources = catalog.parse(`{"n_one": "1", "n_few": "N", "n_other": "N"}`).texts
+  expect old_wordings(old_sources, new_sources, none).get("n_few") is none
+  expect old_wordings(old_sources, new_sources, polish).get("n_few") == "N"
 }

@@ -2,6 +2,7 @@
 import ./catalog { Catalog }
 import ./histories { Histories, loaded_history, saved_history }
 import ./message { Message, Translation, is_current_for, refusal }
+import ./plurals { Forms }
 import ./saved { Entry, Saved }
 
 // A message as it was before a decision.
@@ -10,6 +11,7 @@ type Undo { position: Size, before: Message }
 pub type Review {
   pub readonly messages: List<Message>,
   pub readonly retired: Histories,  // for the messages that this release doesn't have
+  pub readonly plurals: Forms?,     // her language's, if they're known
   undo_stack: List<Undo> = [],
   pub readonly revision: Int = 0,                 // how many times it has changed
   pub readonly loaded: ProofOnly<List<Message>>,  // as the session began
@@ -25,7 +27,9 @@ pub type Review {
     undo.position < @loaded.size and undo.before.follows(@loaded[undo.position])
   }
   claim every method {
-    identical(@loaded, old @loaded) and identical(@retired, old @retired)
+    identical(@loaded, old @loaded)
+      and identical(@retired, old @retired)
+      and @plurals == old @plurals
   }
 
   // Saving goes by the revision, so it mustn't miss a change.
@@ -41,6 +45,7 @@ pub fn Review.new(
   saved: Saved = Saved.empty(),
 ) -> Review {
   claim result.loaded == result.messages and result.revision == 0 and result.undo_stack.is_empty()
+  claim result.plurals == saved.plurals
 
   // Every message of the release is there, with the wording that it has now.
   claim result.messages.size == new_sources.size
@@ -91,7 +96,7 @@ pub fn Review.new(
   }
 
   by_id.retain((id, history) => not new_sources.has(id) and not history.is_empty())
-  Review { loaded: proof_only(messages), messages, retired: by_id }
+  Review { loaded: proof_only(messages), messages, retired: by_id, plurals: saved.plurals }
 }
 
 pub fn Review.approve(edit self, position: Size, text: Str) {
@@ -208,7 +213,7 @@ pub fn Review.approved_catalog(self) -> Catalog {
 }
 
 pub fn Review.to_saved(self) -> Saved {
-  claim result.words_waiting == @words_waiting()
+  claim result.words_waiting == @words_waiting() and result.plurals == @plurals
 
   // The file has each id's whole history, and nothing else.
   claim every message in @messages { result.messages.get(message.id) == Entry.of(message) }
@@ -222,7 +227,7 @@ pub fn Review.to_saved(self) -> Saved {
 
   var entries = Map.of(@messages, message => (message.id, Entry.of(message)))
   for id, translations in @retired { entries[id] = Entry { status: :removed, translations } }
-  Saved { words_waiting: @words_waiting(), messages: entries }
+  Saved { words_waiting: @words_waiting(), plurals: @plurals, messages: entries }
 }
 
 // What the next session makes of a saved review, whatever the three catalogs hold by then.

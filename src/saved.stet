@@ -1,8 +1,9 @@
 // The translation file that a review is saved in.
 import json { Json }
 import ./message { Message, Translation }
+import ./plurals { Forms }
 
-pub data Saved { words_waiting: Int, messages: Map<Text, Entry> }
+pub data Saved { words_waiting: Int, plurals: Forms? = none, messages: Map<Text, Entry> }
 
 // `translations` has the oldest first, and ends with the current one.
 pub data Entry { status: Progress, translations: List<Translation> }

@@ -150,6 +150,10 @@ fn wordings(message: Message, hint: Hint) {
     field("Now", [Run { text: message.source }])
   }
 
+  if hint.wording_from is some(id) {
+    field("", [Run { text: "Wording taken from {id}", style: muted }])
+  }
+
   if hint.description is some(description) { field("Note", [Run { text: description }]) }
   ui.label("")
   translation = current else return field("Yours", [Run { text: "none yet", style: muted }])
