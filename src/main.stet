@@ -5,6 +5,7 @@ import cli
 import io
 import json
 import screen_io { ScreenIo }
+import system
 import terminal
 import extra/term_ui as ui
 import ./app { App }
@@ -137,6 +138,7 @@ fn export(release: Release, target: cli.File, options: Options) {
     report.add(", and held back {(approved.size - count).with_commas()} in unfinished lists")
   }
 
+  if release.warning is some(warning) { Log.line("restale: {system.unquoted_line(warning)}") }
   Console.print("{report}. {release.review.describe_waiting()}")
 }
 
@@ -158,6 +160,7 @@ fn run(options: Options) -> u8 {
   }
 
   var app = App.new(release.review, release.hints)
+  if release.warning is some(warning) { app.notice = :problem(warning) }
   ending = run_on_screen(edit app, edit file)
   finish(app.review, edit file)
   match ending {

@@ -455,3 +455,20 @@ test "a source that leaves no place for a form that she needs is named with the 
     expect result.exit_code == 1 and result.stderr.contains("new.json gives a.n_few twice")
   })
 }
+
+test "with no forms known, she's warned of one that would be left out" with scenarios {
+  with_files(english_files, english_files, polish_files, () => {
+    process = start("3 of 3 approved")
+    expect_shown(process, ["files_few", "--plurals"])
+    result = expect_export(
+      `{"files_one":"{{count}} plik","files_other":"{{count}} pliku","kind_other":"Inne"}`
+    )
+    expect result.stderr.contains("files_few") and result.stderr.contains("--plurals")
+
+    // It's her choice to leave one out.
+    expect expect_export(
+      `{"files_other":"{{count}} pliku","kind_other":"Inne"}`,
+      "--plurals other",
+    ).stderr == ""
+  })
+}

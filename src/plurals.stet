@@ -79,6 +79,11 @@ pub fn old_wordings(take old_sources: Document, new_sources: Catalog, hers: Form
   wordings
 }
 
+// Returns the id of a form that `existing` has, and that a family of the source lacks.
+pub fn find_extra_form(source: Document, existing: Catalog) -> Text? {
+  gaps(source).first_where(gap => existing.has(gap.id))?.id
+}
+
 // She needs a form whose key or id the source uses for something else.
 pub data Clash { id: Text }
 

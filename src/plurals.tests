@@ -81,3 +81,13 @@ test "with no forms known, a key of the new source has no old wording but its ow
   expect old_wordings(old_sources, new_sources, none).get("n_few") is none
   expect old_wordings(old_sources, new_sources, polish).get("n_few") == "N"
 }
+
+test "an extra form is one that a family lacks, wherever the existing file keeps it" {
+  source = catalog.parse(
+    `{"a": [{"n_one": "", "n_two": "", "n_other": ""}], "kind_other": "", "n_ordinal_one": "", "n_ordinal_other": ""}`
+  )
+  usual = `"a.0.n_two": "", "a.0.n_some": "", "kind_few": "", "n_ordinal_few": ""`
+  expect find_extra_form(source, catalog.parse("\{{usual}}").texts) is none
+  id = "a.0.n_{each("zero", "few", "many")}"
+  expect find_extra_form(source, catalog.parse("\{{usual}, \"{id}\": \"\"}").texts) == id
+}

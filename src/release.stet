@@ -10,6 +10,7 @@ pub data Release {
   hints: Hints,
   shape: Shape,   // that of the export
   locale: Text?,  // as JSON
+  warning: Text?,
 }
 
 // Her plural forms are those of `saved`.
@@ -19,6 +20,7 @@ pub fn Release.new(
   existing: Document,
   saved: Saved,
 ) -> Release {
+  warning = if saved.plurals is none { plurals_warning(new_sources, existing) } else { none }
   old_wordings = plurals.old_wordings(old_sources, new_sources.texts, saved.plurals)
   Document { shape, texts, hints, .. } = if saved.plurals is some(hers) {
     plurals.expand(new_sources, hers)
@@ -27,5 +29,11 @@ pub fn Release.new(
   }
 
   review = Review.new(old_wordings, texts, existing.texts, saved)
-  Release { review, hints, shape, locale: existing.locale }
+  Release { review, hints, shape, locale: existing.locale, warning }
+}
+
+fn plurals_warning(new_sources: Document, existing: Document) -> Text? {
+  id = try plurals.find_extra_form(new_sources, existing.texts)
+  "Your plural form {id} isn't in the new source, so it's left out. Give your language's forms "
+    + "with --plurals."
 }
