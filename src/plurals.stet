@@ -1,7 +1,7 @@
 // i18next's plural keys, such as files_one and files_other, and the ones that her language needs.
 import json { Json }
 import ./catalog { Catalog, Document, Hint }
-import ./shape { Members, Shape }
+import ./shape { Members, Route, Shape, inside, text_at }
 
 // A family's messages are in this order.
 pub type Form = zero | one | two | few | many | other
@@ -32,6 +32,11 @@ fn Family.needs(self, form: Form, hers: Forms) -> Bool {
 
 // Returns the family that this key of the object is in.
 fn family_of(members: Members, key: Str) -> Family? {
+  claim if result is not none { members.get(key) is some(:text(_)) }
+  claim every stem: Text {
+    if is_family(members, stem) and key == spelled(stem, :other) { result?.stem == stem }
+  }
+
   (stem, some(suffix)) = key.cut_last('_') else return none
   own = try Form.from_name(suffix)
   if stem.ends_with("_ordinal") { return none }
@@ -40,16 +45,16 @@ fn family_of(members: Members, key: Str) -> Family? {
   if forms.has(:one) and forms.has(own) { Family { stem, other_id, forms } } else { none }
 }
 
-// A form that a family lacks, and the message whose wording it takes.
-data Gap { id: Text, other_id: Text }
+// From the id of each form that a family lacks to the id whose wording it takes.
+type Gaps = Map<Text, Text>
 
-fn gaps(source: Document) -> List<Gap> {
-  var found = List<Gap>()
+fn gaps(source: Document) -> Gaps {
+  var found = Gaps()
   add_gaps(edit found, source.shape)
   found
 }
 
-fn add_gaps(edit found: List<Gap>, shape: Shape) {
+fn add_gaps(edit found: Gaps, shape: Shape) {
   match shape {
     :text(_) => {}
     :list(items) => for item in items { add_gaps(edit found, item) }
@@ -58,8 +63,7 @@ fn add_gaps(edit found: List<Gap>, shape: Shape) {
       if not key.ends_with("_other") { continue }
       family = family_of(members, key) else continue
       for form in Form.all {
-        if family.forms.has(form) { continue }
-        found.push(Gap { id: family.id(form), other_id: family.other_id })
+        if not family.forms.has(form) { found[family.id(form)] = family.other_id }
       }
     }
   }
@@ -70,10 +74,10 @@ fn add_gaps(edit found: List<Gap>, shape: Shape) {
 pub fn old_wordings(take old_sources: Document, new_sources: Catalog, hers: Forms?) -> Catalog {
   missing = gaps(old_sources)
   var wordings = take old_sources.texts
-  for gap in missing {
+  for id, other_id in missing {
     // With no forms known, a key of the new source is an ordinary message.
-    if wordings.has(gap.id) or (hers is none and new_sources.has(gap.id)) { continue }
-    wordings[gap.id] = copy wordings[gap.other_id]
+    if wordings.has(id) or (hers is none and new_sources.has(id)) { continue }
+    wordings[id] = copy wordings[other_id]
   }
 
   wordings
@@ -81,7 +85,7 @@ pub fn old_wordings(take old_sources: Document, new_sources: Catalog, hers: Form
 
 // Returns the id of a form that `existing` has, and that a family of the source lacks.
 pub fn find_extra_form(source: Document, existing: Catalog) -> Text? {
-  gaps(source).first_where(gap => existing.has(gap.id))?.id
+  gaps(source).keys().first_where(id => existing.has(id))
 }
 
 // She needs a form whose key or id the source uses for something else.
@@ -89,51 +93,130 @@ pub data Clash { id: Text }
 
 // Returns the source as it is for her language.
 pub fn expand(source: Document, hers: Forms) -> Document {
-  var expanded = Document { hints: source.hints }
-  expanded.shape = expand_shape(source.shape, source.texts, hers, edit expanded)
-  expanded
-}
-
-fn expand_shape(shape: Shape, texts: Catalog, hers: Forms, edit expanded: Document) -> Shape {
-  match shape {
-    :text(id) => {
-      expanded.texts[id] = texts[id]
-      shape
+  // Every family, at any depth, has a message for each of her forms, under that form's key.
+  claim if succeeds {
+    every route: Route {
+      covers(result.shape, source.shape, route, hers)
+        and if text_at(result.shape, route) is some(id) { result.texts.has(id) }
     }
-    :list(items) => :list(items.map(item => expand_shape(item, texts, hers, edit expanded)))
-    :object(members) => :object(expand_members(members, texts, hers, edit expanded))
   }
+
+  // A wording is the source's own for that id, or else that of the id that the screen names.
+  claim if succeeds {
+    every id, wording in result.texts {
+      source.texts.get(id) == wording
+        or (not source.texts.has(id)
+          and result.hints.get(id)?.wording_from is some(other_id)
+          and source.texts.get(other_id) == wording)
+    }
+  }
+
+  shape = expand_shape(source.shape, source.texts, hers)
+  missing = gaps(source)
+  var texts = Catalog(), hints = source.hints
+  for id in shape.texts() {
+    if source.texts.get(id) is some(wording) {
+      texts[id] = wording
+    } else {
+      texts[id] = source.texts[missing[id]]
+      hints[id] = Hint { wording_from: missing[id] }
+    }
+  }
+
+  Document { shape, texts, hints }
 }
 
-fn expand_members(
-  members: Members,
-  texts: Catalog,
-  hers: Forms,
-  edit expanded: Document,
-) -> Members {
-  var shapes = Members()
-  for key, member in members {
-    family = family_of(members, key) else {
-      shapes[key] = expand_shape(member, texts, hers, edit expanded)
-      continue
-    }
+fn expand_shape(shape: Shape, texts: Catalog, hers: Forms) -> Shape {
+  claim if succeeds { is_expansion(result, shape, hers) }
 
-    // The whole family goes where its first key was.
-    if expanded.texts.has(family.other_id) { continue }
-    for form in Form.all {
-      if not family.needs(form, hers) { continue }
-      (form_key, id) = (key_for(family.stem, form), family.id(form))
-      if family.forms.has(form) {
-        expanded.texts[id] = texts[id]
-      } else {
-        if members.has(form_key) or texts.has(id) { fail Clash { id } }
-        expanded.texts[id] = texts[family.other_id]
-        expanded.hints[id] = Hint { wording_from: family.other_id }
+  match shape {
+    :text(_) => shape
+    :list(items) => {
+      var shapes = List<Shape>()
+      for position, item in items {
+        invariant shapes.size == position
+        invariant every done in 0..position { is_expansion(shapes[done], items[done], hers) }
+
+        shapes.push(expand_shape(item, texts, hers))
       }
 
-      shapes[form_key] = :text(id)
+      :list(shapes)
+    }
+    :object(members) => {
+      var shapes = Members(), stems = Set<Text>()
+      for key, member in members {
+        invariant every stem in stems { has_forms(shapes, members, stem, hers) }
+        invariant every stem: Text {
+          if is_family(members, stem) { _rest.has(spelled(stem, :other)) or stems.has(stem) }
+        }
+
+        invariant every done, part in members {
+          _rest.has(done)
+            or part is :text(_)
+            or (shapes.get(done) is some(expanded) and is_expansion(expanded, part, hers))
+        }
+
+        if family_of(members, key) is some(family) {
+          // The whole family goes where its first key was.
+          if stems.add(family.stem) { add_family(edit shapes, family, members, texts, hers) }
+        } else {
+          shapes[key] = expand_shape(member, texts, hers)
+        }
+      }
+
+      :object(shapes)
     }
   }
+}
 
-  shapes
+fn add_family(edit shapes: Members, family: Family, members: Members, texts: Catalog, hers: Forms) {
+  claim if succeeds { has_forms(shapes, members, family.stem, hers) }
+  claim every key: Text {
+    identical(shapes.get(key), (old shapes).get(key))
+      or (shapes.get(key) is some(:text(_)) and is_free(members, key))
+  }
+
+  for form in Form.all {
+    if not family.needs(form, hers) { continue }
+    (key, id) = (key_for(family.stem, form), family.id(form))
+    is_taken = if members.get(key) is some(member) { member is not :text(_) } else { texts.has(id) }
+    if is_taken { fail Clash { id } }
+    shapes[key] = :text(id)
+  }
+}
+
+spec fn spelled(stem: Str, form: Form) -> [u8] { stem + "_" + form.name }
+
+spec fn is_family(members: Members, stem: Str) -> Bool {
+  members.get(spelled(stem, :one)) is some(:text(_))
+    and members.get(spelled(stem, :other)) is some(:text(_))
+    and not stem.ends_with("_ordinal")
+}
+
+// The source doesn't use this key for an object or a list.
+spec fn is_free(members: Members, key: [u8]) -> Bool { members.get(key) is none | some(:text(_)) }
+
+spec fn has_forms(expanded: Members, members: Members, stem: Str, hers: Forms) -> Bool {
+  every form in hers {
+    expanded.get(spelled(stem, form)) is some(:text(_)) and is_free(members, spelled(stem, form))
+  }
+}
+
+// Each family of the object that `source` has at `route` has her forms there in `expanded`.
+pub spec fn covers(expanded: Shape, source: Shape, route: Route, hers: Forms) -> Bool {
+  match route {
+    :here => if source is :object(members) {
+      expanded is :object(shapes) and every stem: Text {
+        if is_family(members, stem) { has_forms(shapes, members, stem, hers) }
+      }
+    }
+    :through(step, rest) => if inside(source, step) is some(part) and part is not :text(_) {
+      inside(expanded, step) is some(expanded_part) and covers(expanded_part, part, rest, hers)
+    }
+  }
+}
+
+spec fn is_expansion(expanded: Shape, source: Shape, hers: Forms) -> Bool {
+  (if source is :text(_) { expanded is :text(_) })
+    and every route: Route { covers(expanded, source, route, hers) }
 }

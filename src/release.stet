@@ -3,7 +3,7 @@ import ./catalog { Document, Hints }
 import ./plurals
 import ./review { Review }
 import ./saved { Saved }
-import ./shape { Shape }
+import ./shape { Route, Shape, text_at }
 
 pub data Release {
   review: Review,
@@ -20,6 +20,16 @@ pub fn Release.new(
   existing: Document,
   saved: Saved,
 ) -> Release {
+  // Each form that she needs has a place in the export, and a message that's approved or counted.
+  claim if succeeds and saved.plurals is some(hers) {
+    every route: Route {
+      plurals.covers(result.shape, old new_sources.shape, route, hers)
+        and if text_at(result.shape, route) is some(id) {
+          result.review.messages.any(message => message.id == id)
+        }
+    }
+  }
+
   warning = if saved.plurals is none { plurals_warning(new_sources, existing) } else { none }
   old_wordings = plurals.old_wordings(old_sources, new_sources.texts, saved.plurals)
   Document { shape, texts, hints, .. } = if saved.plurals is some(hers) {

@@ -46,6 +46,8 @@ pub spec fn is_held_back(source: Shape, approved: Catalog, route: Route) -> Bool
 
 // Returns all the texts, in order.
 pub fn Shape.texts(self) -> List<Str> {
+  claim is_listed(self, result)
+
   var texts = List<Str>()
   add_texts(edit texts, self)
   texts
@@ -53,11 +55,19 @@ pub fn Shape.texts(self) -> List<Str> {
 
 fn add_texts(edit texts: List<Str>, shape: Shape) {
   from shape
+  claim is_listed(shape, texts)
+  claim every text in old texts { texts.has(text) }
 
   match shape {
     :text(text) => texts.push(text)
     :list(items) => for item in items { add_texts(edit texts, item) }
     :object(members) => for _, member in members { add_texts(edit texts, member) }
+  }
+}
+
+pub spec fn is_listed(shape: Shape, texts: [Str]) -> Bool {
+  every route: Route {
+    if text_at(shape, route) is some(text) { texts.has(text) }
   }
 }
 
