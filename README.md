@@ -10,8 +10,8 @@ their placeholders before you approve one.
     tmp/main example/en-1.json example/en-2.json example/fr-1.json tmp/fr.review.json
 
 The first three files are the old source text, the new source text and your translations of the old
-one. Each is a flat JSON object, from a message's id to its text, and is only read. The last file is
-where your work is saved, within a second of each decision. Run the same command to carry on.
+one. Each is a JSON object, flat or nested, and is only read. The last file is where your work is
+saved, within a second of each decision. Run the same command to carry on.
 
 | Key | What it does |
 |-|-|
@@ -32,6 +32,63 @@ that each was made for. Use the same file for the next release, and all of those
 To write just the approved translations, in the form that the application loads, add `--export`:
 
     tmp/main example/en-1.json example/en-2.json example/fr-1.json tmp/fr.review.json --export tmp/fr-2.json
+
+## Nested catalogs, notes and plural keys
+This is example/nested/en-2.json:
+
+    {
+      "file": {
+        "save": "Save",
+        "@save": {"description": "A verb, on a button"},
+        "count_one": "{{count}} file",
+        "count_other": "{{count}} files"
+      },
+      "tips": ["Drag a file", "Press Enter"]
+    }
+
+To review it for Polish, give that language's plural forms:
+
+    tmp/main example/nested/en-1.json example/nested/en-2.json example/nested/pl-1.json tmp/pl.review.json --plurals one,few,many,other
+
+`file.count_many` and `tips.1` are waiting. Translate the first and quit. The review remembers the
+forms, so `--export tmp/pl-2.json` needs no `--plurals`. It writes this, and says that it held back
+one translation, `tips.0`:
+
+    {
+      "@@locale": "pl",
+      "file": {
+        "save": "Zapisz",
+        "count_one": "{{count}} plik",
+        "count_few": "{{count}} pliki",
+        "count_many": "{{count}} plików",
+        "count_other": "{{count}} pliku"
+      }
+    }
+
+**Ids.** A message's id is its keys and list positions, from 0, joined by dots. The id alone
+identifies it, so the three files may differ in shape. A file is refused if it gives one id twice,
+or has a number, a boolean or null for a text.
+
+**Notes.** A key that begins with `@@`, or begins with `@` and holds an object, isn't a message. The
+`description` in the new source's `@save` is shown with the `save` beside it, and isn't wording.
+
+**Plural keys.** The forms are `zero`, `one`, `two`, `few`, `many` and `other`, and your list has to
+have `other`. Giving it again replaces the saved one, from the next save.
+
+- A family is the texts `X_one` and `X_other` in one object of a source, with any other forms of `X`
+  there, unless `X` ends in `_ordinal`.
+- It has a message for each of your forms, and `X_zero` too if the source has it. They run from
+  `zero` to `other`, where its first key was. Each is reviewed by itself.
+- A form's wording, old or new, is the source's text for that key, or else its `X_other`, and then
+  the screen says so.
+- A form that your language lacks isn't queued, counted or exported, but its translations are kept.
+- With no forms known, every key is an ordinary message. You're warned, on opening and on exporting,
+  if the existing file has a form that a family of the new source lacks.
+
+**The export** has the new source's shape, order and spelling of keys. It leaves out what's waiting,
+and any object that this leaves empty. A list is held back until every message inside it is
+approved, since a gap would shift the rest. It begins with the existing file's top-level `@@locale`,
+if that has one, and has no other note.
 
 ## What's checked
 These apply to every translation, whether it's kept, borrowed, typed or loaded. One that you approved
@@ -61,6 +118,17 @@ Each of the last three is waived if the source has a choice, and has that kind o
 - A carried number is a draft that doesn't know what words mean. "March 5" to "April 6" gives
   "6 mars", and "12:00 PM" to "1:00 PM" gives "1:00" even on a 24-hour clock. Read it first.
 - The letters and digits of `%s`, `<b>` and `&nbsp;` count as words, and Thai is counted by its spaces.
+- A catalog has to be an object at its top, under 1 GiB, and at most 100 levels deep outside its
+  notes.
+- An item that's inserted in a list changes the ids of those after it, so they have to be reviewed.
+  Their translations are offered as exact matches.
+- Only i18next's suffixes make a family, and not `_plural` or `_0`. Ordinals get no forms beyond the
+  source's. Nothing checks that the forms you give are your language's, and once they're known,
+  there's no warning of one that's left out.
+- A form has to have its own wording's placeholders, so if `X_one` is "One file", its translation
+  can't use `{{count}}`, even in a language whose `one` covers 21.
+- A form such as `X_few` that an earlier version saved has no known wording, so it's stale until you
+  keep it. An earlier version can't open a review that remembers your forms.
 - A panic may lose the decisions since the last save.
 
 ## What's proved
@@ -100,18 +168,31 @@ script.
 that's saved, is the total for all that aren't approved, deferred or not. Splitting a text into
 words is only tested.
 
+**Plural keys.** Once your forms are known, every family of the new source, at any depth, has a key
+for each of them, whose message is in the review, and so is approved or counted. The saved review
+has your forms. Which id and wording a form gets, old or new, is only tested. So are the forms'
+order, the source's `X_zero`, leaving out a form that you lack, the warning, and that a source is
+refused for your forms only if it uses one's key or id for something else.
+
 **Your translations.** Loading keeps every saved translation and every existing text that isn't
 empty. A decision only adds to a message's translations, and an undo puts the message back as it was
 before the latest one. The saved form has them all, even those of removed messages, reads back as it
 was written, and gives them all to the next session, whatever the other three files hold by then.
 Writing it to the disk is only tested.
 
-**Files.** Only a save or an export writes a file. An export has the approved messages' translations
-and no others, and is written only after its target was found to be none of the other four files.
-That a save leaves alone a file that isn't this session's review is checked on every save, and tested.
+**The export.** At each place where the new source has a message, even in a list, an export has the
+approved translation for that message's id, unless it's waiting or its list has one that is. It has
+no other text. The file is JSON that means just that, if it has no `@@locale`. Adding that is only
+tested, and so are the order of keys, which empty objects are left out, and the counts that are
+printed.
+
+**Files.** Only a save or an export writes a file. An export is written only after its target was
+found to be none of the other four files. That a save leaves alone a file that isn't this session's
+review is checked on every save, and tested.
 
 ## What's only tested
 Besides what's named above: the highlighting, the screen and its keys, the command line, and reading
-each catalog from the right file. A model follows three messages through many releases, while all
-three files change. The tests also include a failing disk, a power cut, two sessions on one file and
-a release of 50,000 messages.
+each catalog from the right file, with its shape, ids and notes. A model follows three messages
+through many releases, while all three files change, and another follows a nested catalog while its
+shape and the plural forms do. The tests also include a failing disk, a power cut, two sessions on
+one file, a release of 50,000 messages and a nested export of 140,000.
