@@ -1,11 +1,12 @@
 # Notes
 
 ## Open questions about the spec
-- **Is an object or a list exported if the new source has no message inside it?** Yes, empty. Only
-  an object that's emptied by leaving out what's waiting or held back is dropped.
-- **What if a plural form that I need has no place of its own,** because its key holds an object or a
-  list, or another key already gives its id? The new source is refused, like one that gives an id
-  twice, since one of the two couldn't be exported where the application looks for it.
+- **Does the screen name the old id of a renamed message that took nothing over?** Yes, of every
+  renamed message. Otherwise the name would vanish at the first save, which makes the translation
+  that it took its own.
+- **With no forms known, should I be warned that `files_few` stays behind when `files` is renamed to
+  `docs`?** There's no warning, as before, since it goes by the new source's families. The translation
+  is kept, and follows once I give `--plurals` with those two sources.
 
 ## Rules that must always hold
 1. An approved translation has exactly its source's named placeholders, in a form that the
@@ -20,10 +21,16 @@
 8. Every exported translation is an approved one, at just the place where the application looks for
    that message, even in a list.
 9. Each plural form that I need is approved for its present wording, or is counted as waiting.
+10. A translation follows a message only when there's no doubt which one was renamed.
+11. A rename never replaces a translation that the new id already has.
 
 ## Other rules
 - A catalog is an object at its top. One that repeats a key in an object is refused, even if the ids
   inside differ, since the application would see only one of them. A note's key may be repeated.
+- An object or a list that has no message in the new source is exported, empty.
+- The new source is refused if a plural form that I need has no place of its own, because its key
+  holds an object or a list, or another key already gives its id. The old source isn't, and there an
+  id that another key gives is an ordinary message.
 - A description is shown only if it's a text, and only with the key that's in the same object as its
   note. A plural form that takes its wording from `X_other` doesn't take its description.
 - `@@locale` is exported as the existing file has it, whatever it holds.
@@ -55,6 +62,13 @@
 - Where the saved file and the existing file have the same text for a message, the saved file says
   which wording it was for. A text that's new in the existing file becomes the current translation,
   unless that would displace one for the new wording with one for other wording.
+- A renamed message takes over its old id's earlier translations along with the current one, each
+  with the wording that it was for. So one that was stale or faulty still is. An empty text in the
+  existing file, or a saved entry with no translations, isn't a translation of its own.
+- The old id's deferral doesn't pass to the new one. Correcting a renamed message doesn't correct the
+  old id's translation, which is still offered, as any removed message's is.
+- An id that doesn't fit in the queue, the title or a suggestion's heading loses its beginning.
+  Elsewhere it wraps.
 - The queue lists what's waiting, then what's deferred, then what's approved, which can still be
   edited. Each group is in the new source's order, and rows don't move during a session.
 - A deferral lasts until the message is approved or removed. Undo reaches back to the start of the
