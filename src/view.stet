@@ -1,4 +1,5 @@
 // What the screen shows, and what each key does.
+import unicode
 import extra/term_ui as ui
 import extra/tui { Run, Style }
 import ./app { App, Notice, explain }
@@ -13,6 +14,7 @@ const warning = Style { color: :yellow }
 const max_editor_rows = 5
 const label_width = 6
 const scroll_rows = 5
+const title_margin = 4  // the columns of a panel's top border that its title can't use
 
 data Badge { mark: Str, title: Str, color: tui.Color }
 
@@ -33,7 +35,7 @@ pub fn show(edit app: App) {
   } else {
     ui.row(height: :fill, () => {
       queue(edit app)
-      details(app)
+      ui.with_size((columns, _) => details(app, columns))
     })
 
     if app.draft is none { decision_keys(edit app) } else { editor(edit app) }
@@ -106,16 +108,32 @@ fn queue(edit app: App) {
       message = app.message_at(row)
       badge = badge_for(message.status, message.is_deferred)
       mark = Run { text: "{badge.mark} ", style: Style { color: badge.color } }
-      ui.styled_text([mark, Run { text: message.id }], wraps: false)
+      line_with_id([mark], message.id)
     })
 
     app.select(row)
   })
 }
 
-fn details(app: App) {
+// Ids tend to differ at their ends, so one that doesn't fit loses its beginning.
+fn fit_id(id: Str, columns: Int) -> Text {
+  // `truncate_start` gives a control character no room, but the screen draws it as a question mark.
+  shown = unicode.split_where(id, char => unicode.category(char) is :control).join("?")
+  unicode.truncate_start(shown, columns)
+}
+
+// One row, where the id has the room that `start` leaves.
+fn line_with_id(start: List<Run>, id: Str, style: Style = Style {}) {
+  ui.with_size(height: :fixed(1), children: (columns, _) => {
+    text = fit_id(id, columns - tui.row_width(start))
+    ui.styled_text(start + [Run { text, style }], wraps: false)
+  })
+}
+
+fn details(app: App, columns: Size) {
   message = app.current()
-  title = "{message.id} ({badge_for(message.status, message.is_deferred).title})"
+  status = " ({badge_for(message.status, message.is_deferred).title})"
+  title = fit_id(message.id, columns - title_margin - status.size) + status
 
   // Each message has its own component, so that it starts at its top.
   ui.panel(title, width: :fill, padding: (1, 0), () => ui.component(message.id, () => {
@@ -170,14 +188,12 @@ fn suggestion(rank: Size, found: Suggestion, wording: Str) {
   }
 
   if rank > 0 { ui.label("") }
-  ui.styled_text(
-    runs: [
-      Run { text: "{rank + 1}".pad_end(label_width), style: Style { color: :cyan, bold: true } },
-      Run { text: closeness, style: Style { color, bold: true } },
-      Run { text: " from {found.id}", style: muted },
-    ],
-    wraps: false,
-  )
+  heading: List<Run> = [
+    Run { text: "{rank + 1}".pad_end(label_width), style: Style { color: :cyan, bold: true } },
+    Run { text: closeness, style: Style { color, bold: true } },
+    Run { text: " from ", style: muted },
+  ]
+  line_with_id(heading, found.id, muted)
   if found.closeness is not :exact { field("", highlight.changes(found.source, wording).before) }
   field("", [Run { text: found.text, style: Style { color: :cyan } }])
   if number_note(found.carry) is some(note) { remark(note) }

@@ -79,6 +79,42 @@ test "a message that's taller than the screen scrolls, and the next starts at it
   expect desk.press(down).contains("top")
 }
 
+test "an id that doesn't fit loses its beginning, and the title keeps the status" {
+  new_sources = `{"settings.notifications.email.digest.title":"Digest",`
+    + `"settings.notifications.email.digest.body":"Sent daily"}`
+  var desk = Desk(review_of(`{}`, new_sources, `{}`))
+  rows = desk.press("").lines().map(row => copy row)
+  expect rows[1].ends_with("╭ …tings.notifications.email.digest.title (untranslated) ╮")
+  expect rows[2].starts_with("│+ …ail.digest.title │")
+  expect rows[3].starts_with("│+ …mail.digest.body │")
+}
+
+test "an id that just fits is shown whole" {
+  ids = ["q".repeat(17), "t".repeat(39)]
+  var desk = Desk(review_of(`{}`, "\{\"{ids[0]}\": \"A\", \"{ids[1]}\": \"B\"}", `{}`))
+  screen = desk.press(down)
+  expect screen.contains("│+ {ids[0]} │") and screen.contains("╭ {ids[1]} (untranslated) ╮")
+}
+
+test "the queue, the title and a suggestion keep an id's end, at any width and beside a scroll bar" {
+  start = each("settings.", "設定.", "a\tb\n", "e\u{301}\u{200f}").repeat(200)
+  var sources = Catalog(), existing = Catalog()
+  for number in 10..40 {
+    sources["{start}end{number}"] = "Digest"
+    existing["{start}end{number}"] = "Résumé\n{number}\n"
+  }
+
+  var desk = Desk(Review.new(sources, sources, existing))
+  for columns in [80, 41, 60, 131] {
+    desk.session.resize((columns, 24))
+    screen = desk.press("")
+    expect screen.contains("end10 (approved)") and screen.contains("│✓ …")
+    expect screen.lines()[2].contains("end10")
+    expect screen.lines()
+      .any(row => row.cut_text("1     exact from …").1?.contains("end11") == true)
+  }
+}
+
 test "a release may have no messages" {
   var desk = Desk(review_of(`{}`, `{}`, `{}`))
   expect desk.press("{down}kedu").contains("no messages")
