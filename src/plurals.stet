@@ -1,6 +1,7 @@
 // i18next's plural keys, such as files_one and files_other, and the ones that her language needs.
 import json { Json }
 import ./catalog { Catalog, Document, Hint }
+import ./renames { Content, Contents }
 import ./shape { Members, Route, Shape, inside, text_at }
 
 // A family's messages are in this order.
@@ -45,28 +46,65 @@ fn family_of(members: Members, key: Str) -> Family? {
   if forms.has(:one) and forms.has(own) { Family { stem, other_id, forms } } else { none }
 }
 
+// Returns the families at any depth.
+fn families(shape: Shape) -> List<Family> {
+  var found = List<Family>()
+  add_families(edit found, shape)
+  found
+}
+
+fn add_families(edit found: List<Family>, shape: Shape) {
+  from shape
+
+  match shape {
+    :text(_) => {}
+    :list(items) => for item in items { add_families(edit found, item) }
+    :object(members) => for key, member in members {
+      add_families(edit found, member)
+      if key.ends_with("_other") and family_of(members, key) is some(family) { found.push(family) }
+    }
+  }
+}
+
 // From the id of each form that a family lacks to the id whose wording it takes.
 type Gaps = Map<Text, Text>
 
 fn gaps(source: Document) -> Gaps {
   var found = Gaps()
-  add_gaps(edit found, source.shape)
+  for family in families(source.shape) {
+    for form in Form.all {
+      if not family.forms.has(form) { found[family.id(form)] = family.other_id }
+    }
+  }
+
   found
 }
 
-fn add_gaps(edit found: Gaps, shape: Shape) {
-  match shape {
-    :text(_) => {}
-    :list(items) => for item in items { add_gaps(edit found, item) }
-    :object(members) => for key, member in members {
-      add_gaps(edit found, member)
-      if not key.ends_with("_other") { continue }
-      family = family_of(members, key) else continue
-      for form in Form.all {
-        if not family.forms.has(form) { found[family.id(form)] = family.other_id }
+// Returns the messages that the source has for her language. Unlike `expand`, it refuses no source,
+// since nothing is exported in the old one's shape.
+pub fn contents(source: Document, hers: Forms?) -> Contents {
+  var found = Contents()
+  for id, wording in source.texts { found[id] = Content { wording } }
+  forms = hers else return found
+  for family in families(source.shape) {
+    for form in Form.all {
+      id = family.id(form)
+      is_gap = not family.forms.has(form)
+
+      // A key outside the family gives this id.
+      if is_gap and source.texts.has(id) { continue }
+      if family.needs(form, forms) {
+        found[id] = Content {
+          wording: source.texts[if is_gap { family.other_id } else { id }],
+          form,
+        }
+      } else {
+        _ = found.swap_remove(id)
       }
     }
   }
+
+  found
 }
 
 // Returns the wording that each existing translation was made for. That covers the forms that she

@@ -17,6 +17,11 @@ const polish: Forms = [:one, :few, :many, :other]
 fn expanded(source: Str, hers: Forms) -> Text {
   document = expand(catalog.parse(source), hers)
   expect document.shape.texts().map(id => copy id) == document.texts.keys()
+
+  // Renames are found among just these messages.
+  parsed = catalog.parse(source)
+  expect Map.of_pairs(contents(parsed, hers).map((id, found) => (copy id, copy found.wording)))
+    == document.texts
   json.parse(document.shape.export(document.texts).encode()).json()
 }
 
@@ -80,6 +85,25 @@ test "with no forms known, a key of the new source has no old wording but its ow
   new_sources = catalog.parse(`{"n_one": "1", "n_few": "N", "n_other": "N"}`).texts
   expect old_wordings(old_sources, new_sources, none).get("n_few") is none
   expect old_wordings(old_sources, new_sources, polish).get("n_few") == "N"
+}
+
+test "a source's messages have their forms, once hers are known" {
+  source = catalog.parse(`{"a": [{"n_one": "1", "n_two": "2", "n_other": "N"}], "kind_other": "K"}`)
+  expect contents(source, polish) == Map.of_pairs([
+    ("a.0.n_one", Content { wording: "1", form: :one }),
+    ("a.0.n_few", Content { wording: "N", form: :few }),
+    ("a.0.n_many", Content { wording: "N", form: :many }),
+    ("a.0.n_other", Content { wording: "N", form: :other }),
+    ("kind_other", Content { wording: "K" }),
+  ])
+  expect contents(source, none).keys() == source.texts.keys()
+  expect contents(source, none).all((id, found) => found == Content { wording: source.texts[id] })
+}
+
+test "an id that another key gives is an ordinary message, whether or not she needs that form" {
+  source = catalog.parse(`{"a": {"n_one": "1", "n_other": "N"}, "a.n_few": "F"}`)
+  hers: Forms = each(polish, [:other])
+  expect contents(source, hers)["a.n_few"] == Content { wording: "F" }
 }
 
 test "an extra form is one that a family lacks, wherever the existing file keeps it" {
