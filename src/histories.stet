@@ -1,6 +1,7 @@
 // Pairs each translation that's loaded with the wording that it was made for.
 import ./catalog { Catalog }
 import ./message { Translation, is_current_for }
+import ./renames { Renames }
 import ./saved { Saved }
 
 // The translations that each message has had, by its id. The last is the current one.
@@ -24,7 +25,7 @@ pub spec fn new_arrival(
   Translation { source: old_sources.get(id), text }
 }
 
-// The history that this id starts the session with.
+// The history that the files give this id.
 pub spec fn loaded_history(
   old_sources: Catalog,
   new_sources: Catalog,
@@ -48,6 +49,21 @@ pub spec fn loaded_history(
   } else {
     known + [arrival]
   }
+}
+
+// The id whose history a message starts the session with. That's its own, unless it was renamed and
+// has no translation, existing or saved.
+pub spec fn origin(
+  old_sources: Catalog,
+  existing: Catalog,
+  saved: Saved,
+  renames: Renames,
+  id: Str,
+) -> Str {
+  old_id = renames.get(id) else return id
+  has_none =
+    saved_history(saved, id).is_empty() and new_arrival(old_sources, existing, saved, id) is none
+  if has_none { old_id } else { id }
 }
 
 // `existing` has translations of `old_sources`, and `saved` is what earlier sessions left.

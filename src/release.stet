@@ -1,6 +1,7 @@
 // Puts the three catalogs and the saved review together, for her language.
 import ./catalog { Document, Hints }
 import ./plurals
+import ./renames
 import ./review { Review }
 import ./saved { Saved }
 import ./shape { Route, Shape, text_at }
@@ -31,6 +32,10 @@ pub fn Release.new(
   }
 
   warning = if saved.plurals is none { plurals_warning(new_sources, existing) } else { none }
+  renamed = renames.find(
+    plurals.contents(old_sources, saved.plurals),
+    plurals.contents(new_sources, saved.plurals),
+  )
   old_wordings = plurals.old_wordings(old_sources, new_sources.texts, saved.plurals)
   Document { shape, texts, hints, .. } = if saved.plurals is some(hers) {
     plurals.expand(new_sources, hers)
@@ -38,7 +43,7 @@ pub fn Release.new(
     new_sources
   }
 
-  review = Review.new(old_wordings, texts, existing.texts, saved)
+  review = Review.new(old_wordings, texts, existing.texts, saved, renamed)
   Release { review, hints, shape, locale: existing.locale, warning }
 }
 

@@ -1,8 +1,9 @@
 // All the messages of a release, and the translator's decisions about them.
 import ./catalog { Catalog }
-import ./histories { Histories, loaded_history, saved_history }
+import ./histories { Histories, loaded_history, origin, saved_history }
 import ./message { Message, Translation, is_current_for, refusal }
 import ./plurals { Forms }
+import ./renames { Renames }
 import ./saved { Entry, Saved }
 
 // A message as it was before a decision.
@@ -43,6 +44,7 @@ pub fn Review.new(
   new_sources: Catalog,
   existing: Catalog,
   saved: Saved = Saved.empty(),
+  renames: Renames = Renames(),
 ) -> Review {
   claim result.loaded == result.messages and result.revision == 0 and result.undo_stack.is_empty()
   claim result.plurals == saved.plurals
@@ -55,9 +57,11 @@ pub fn Review.new(
 
   claim every id, _ in new_sources { result.messages.any(message => message.id == id) }
 
-  // Each has its own history, and so does each that this release doesn't have.
+  // Each has its own history or its old id's, and each that this release doesn't have keeps its
+  // own.
   claim every message in result.messages {
-    message.history == loaded_history(old_sources, new_sources, existing, saved, message.id)
+    id = origin(old_sources, existing, saved, renames, message.id)
+    message.history == loaded_history(old_sources, new_sources, existing, saved, id)
   }
 
   claim every id: Text {
@@ -78,11 +82,12 @@ pub fn Review.new(
   // wording, or the wording hasn't changed and the existing file has a text that's new.
   claim every message in result.messages {
     if message.status is :approved {
-      known = saved_history(saved, message.id)
+      id = origin(old_sources, existing, saved, renames, message.id)
+      known = saved_history(saved, id)
       text = message.history[message.history.size - 1].text
       (is_current_for(known, message.source) and known[known.size - 1].text == text)
-        or (old_sources.get(message.id) == message.source
-          and existing.get(message.id) == text
+        or (old_sources.get(id) == message.source
+          and existing.get(id) == text
           and known.all(translation => translation.text != text))
     }
   }
@@ -90,7 +95,12 @@ pub fn Review.new(
   var by_id = histories.load(old_sources, new_sources, existing, saved)
   var messages = List<Message>()
   for id, source in new_sources {
-    var message = Message.new(id, source, by_id.get(id) else [])
+    var history: List<Translation> = by_id.get(id) else []
+    if history.is_empty() and renames.get(id) is some(old_id) {
+      history = by_id.get(old_id) else []
+    }
+
+    var message = Message.new(id, source, history)
     if saved.messages.get(id)?.status == :deferred { message.defer() }
     messages.push(message)
   }
@@ -236,10 +246,11 @@ pub proof fn across_sessions(
   old_sources: Catalog,
   new_sources: Catalog,
   existing: Catalog,
+  renames: Renames,
 ) {
   // No translation is lost, even that of a message that comes or goes.
   claim if review.to_saved() returns file
-      and Review.new(old_sources, new_sources, existing, file) returns next {
+      and Review.new(old_sources, new_sources, existing, file, renames) returns next {
     (every message in review.messages { next.has_all(message.id, message.history) })
       and (every id, history in review.retired { next.has_all(id, history) })
   }
@@ -248,7 +259,7 @@ pub proof fn across_sessions(
   // exception is a text that the message has never had, which the existing file gives for wording
   // that hasn't changed.
   claim if review.to_saved() returns file
-      and Review.new(old_sources, new_sources, existing, file) returns next {
+      and Review.new(old_sources, new_sources, existing, file, renames) returns next {
     every before in review.messages {
       every after in next.messages {
         if after.id == before.id and before.status is :approved {

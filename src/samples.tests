@@ -1,14 +1,18 @@
 // A small release, which several modules' tests share.
 import ./catalog
+import ./release { Release }
 import ./review { Review }
+import ./saved { Saved }
 
+// Two ids went with the wording of "delete", so it isn't renamed, and has an exact match to borrow.
 pub const old_json = `
   {
     "save": "Save",
     "trial": "Your trial ends in 14 days.",
     "greeting": "Hello, {name}!",
     "colour": "Pick a colour",
-    "gone": "Delete this file?"
+    "gone": "Delete this file?",
+    "gone_too": "Delete this file?"
   }
   `
 
@@ -34,8 +38,18 @@ pub const french_json = `
 
 pub fn texts_of(contents: Str) -> catalog.Catalog { catalog.parse(contents).texts }
 
-pub fn review_of(old_sources: Str, new_sources: Str, existing: Str) -> Review {
-  Review.new(texts_of(old_sources), texts_of(new_sources), texts_of(existing))
+pub fn review_of(
+  old_sources: Str,
+  new_sources: Str,
+  existing: Str,
+  saved: Saved = Saved.empty(),
+) -> Review {
+  Release.new(
+    catalog.parse(old_sources),
+    catalog.parse(new_sources),
+    catalog.parse(existing),
+    saved,
+  ).review
 }
 
 pub fn french_review() -> Review { review_of(old_json, new_json, french_json) }
