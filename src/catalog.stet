@@ -17,6 +17,7 @@ pub data Document {
 pub data Hint {
   description: Text? = none,
   wording_from: Text? = none,  // the id that a plural form takes its wording from, if it has none
+  renamed_from: Text? = none,  // its id in the old source, if it was renamed
 }
 
 pub type Hints = Map<Text, Hint>

@@ -494,7 +494,9 @@ test "a translation follows a renamed message with no decision, and is written a
   with_renamed_message(() => {
     process = start("2 of 2 approved")
     expect_shown(process, ["0 words waiting"])
+    expect not screen(process).contains("Renamed")
     press(process, "\x1b[B", "documents.remove (approved)")
+    expect_shown(process, ["Renamed from file.delete"])
     press(process, "u", "nothing to undo")
     quit(process)
     _ = expect_export(`{"save":"Enregistrer","documents":{"remove":"Supprimer ce fichier"}}`)
@@ -514,7 +516,7 @@ test "an edit of a renamed message lasts, and the old id keeps its translation" 
 
     second = start("2 of 2 approved")
     press(second, "\x1b[B", "documents.remove (approved)")
-    expect_shown(second, ["Yours Effacer ce fichier"])
+    expect_shown(second, ["Yours Effacer ce fichier", "Renamed from file.delete"])
     _ = expect_export(`{"save":"Enregistrer","documents":{"remove":"Effacer ce fichier"}}`)
   })
 }
@@ -537,6 +539,7 @@ test "each of her forms follows a renamed family" with scenarios {
   with_renamed_family(() => {
     process = start("3 of 4 approved", "--plurals one,few,many,other")
     expect_shown(process, ["docs_many (untranslated)", "1 word waiting"])
+    expect_shown(process, ["Wording taken from docs_other", "Renamed from files_many"])
     _ = expect_export(polish_docs, "--plurals one,few,many,other")
   })
 }

@@ -1,5 +1,5 @@
 // Puts the three catalogs and the saved review together, for her language.
-import ./catalog { Document, Hints }
+import ./catalog { Document, Hint, Hints }
 import ./plurals
 import ./renames
 import ./review { Review }
@@ -37,12 +37,13 @@ pub fn Release.new(
     plurals.contents(new_sources, saved.plurals),
   )
   old_wordings = plurals.old_wordings(old_sources, new_sources.texts, saved.plurals)
-  Document { shape, texts, hints, .. } = if saved.plurals is some(hers) {
+  var Document { shape, texts, hints, .. } = if saved.plurals is some(hers) {
     plurals.expand(new_sources, hers)
   } else {
     new_sources
   }
 
+  for id, old_id in renamed { hints.get_or_insert(id, Hint {}).renamed_from = old_id }
   review = Review.new(old_wordings, texts, existing.texts, saved, renamed)
   Release { review, hints, shape, locale: existing.locale, warning }
 }

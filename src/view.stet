@@ -172,6 +172,7 @@ fn wordings(message: Message, hint: Hint) {
     field("", [Run { text: "Wording taken from {id}", style: muted }])
   }
 
+  if hint.renamed_from is some(id) { field("", [Run { text: "Renamed from {id}", style: muted }]) }
   if hint.description is some(description) { field("Note", [Run { text: description }]) }
   ui.label("")
   translation = current else return field("Yours", [Run { text: "none yet", style: muted }])
