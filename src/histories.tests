@@ -1,4 +1,6 @@
 // Takes several messages through many releases, beside a model that's written from NOTES.md.
+import ./catalog { Document }
+import ./release { Release }
 import ./review { Review }
 
 type Id = a | b | c
@@ -11,6 +13,7 @@ table Wording | text: Str      | word_count: Int | has_name: Bool {
 
 type Step =
   | reword(Id, Wording?)  // The new source changes, and none removes the message.
+  | move(from: Id, to: Id)  // The new source gives one id's wording to another.
   | release(is_exported: Bool)  // The new source becomes the old one.
   | translate_elsewhere(Id, has_name: Bool)  // The existing file gets a text that's new.
   | clear_elsewhere(Id)
@@ -60,7 +63,12 @@ fn World.new() -> World {
 // Saves the session, and starts another on the files as they are now.
 fn World.restart(edit self) {
   file = saved.decode(@review.to_saved().encode())
-  @review = Review.new(catalog_of(@old_sources), catalog_of(@new_sources), @existing, file)
+  @review = Release.new(
+    Document { texts: catalog_of(@old_sources) },
+    Document { texts: catalog_of(@new_sources) },
+    Document { texts: @existing },
+    file,
+  ).review
   @past.clear()
   for id in Id.all {
     edit record = @records[id]
@@ -72,10 +80,25 @@ fn World.restart(edit self) {
         record.made_for = before
       }
     }
+  }
 
+  for id in Id.all {
+    if @records[id].texts.is_empty() and @renamed_from(id) is some(old_id) {
+      @records[id] = Record { ..@records[old_id], is_deferred: @records[id].is_deferred }
+    }
+
+    now = @new_sources.get(id)
+    edit record = @records[id]
     record.is_deferred =
       record.is_deferred and now is some(wording) and not record.is_approved_for(wording)
   }
+}
+
+fn World.renamed_from(self, id: Id) -> Id? {
+  wording = try @new_sources.get(id)
+  came = Id.all.filter(other => @new_sources.get(other) == wording and not @old_sources.has(other))
+  went = Id.all.filter(other => @old_sources.get(other) == wording and not @new_sources.has(other))
+  if came == [id] and went.size == 1 { went[0] } else { none }
 }
 
 fn World.position(self, id: Id) -> Size? {
@@ -108,6 +131,7 @@ fn World.take_step(edit self, step: Step, number: Size) {
   match step {
     :reword(id, some(wording)) => @new_sources[id] = wording
     :reword(id, none) => _ = @new_sources.swap_remove(id)
+    :move(from, to) => @new_sources[to] = @new_sources.swap_remove(from) else return
     :release(is_exported) => {
       @old_sources = @new_sources
       if is_exported { @existing = @review.approved_catalog() }
@@ -183,6 +207,25 @@ test "the same holds for any four steps of one message" {
   ]
   var world = World.new()
   world.take_step(:translate_elsewhere(:a, false), 0)
+  try_every_step(world, choices, 4)
+}
+
+test "and for any four steps of a message that moves between two ids" {
+  choices: List<Step> = [
+    :move(:a, :b),
+    :move(:b, :a),
+    :reword(:a, :long),
+    :release(each(false, true)),
+    :translate_elsewhere(:a, false),
+    :translate_elsewhere(:b, false),
+    :approve(:b, false),
+    :defer(:a),
+  ]
+  var world = World.new()
+  for step in [Step.reword(:b, none), :release(false), :translate_elsewhere(:a, false)] {
+    world.take_step(step, 0)
+  }
+
   try_every_step(world, choices, 4)
 }
 

@@ -157,3 +157,64 @@ test "as the shape and her forms change, each form is exported in its place or w
     }
   }
 }
+
+// What a key's message is compared by. Its form counts only in a family, once her forms are known.
+fn content_of(source: Source, key: Key, hers: [Form]?) -> (Text, Form?)? {
+  is_family = key.stem is :n and [Form.one, :other].all(form => source.has(Key { ..key, form }))
+  (try wording_of(source, key, hers), if is_family and hers is not none { key.form } else { none })
+}
+
+fn renamed_from(before: Source, after: Source, key: Key, hers: [Form]?) -> Key? {
+  content = try content_of(after, key, hers)
+  came = all_keys().filter(other => {
+    content_of(after, other, hers) == content and wording_of(before, other, hers) is none
+  })
+
+  went = all_keys().filter(other => {
+    content_of(before, other, hers) == content and wording_of(after, other, hers) is none
+  })
+
+  if came == [key] and went.size == 1 { went[0] } else { none }
+}
+
+// A group that a release moves. If `is_alike`, all its forms have one wording.
+data Move { group: Group, place: Place, stem: Stem, is_alike: Bool }
+
+type Moves = List<Move> where it.size <= 4
+
+test "as groups of keys move, just the renamed messages take over a translation" (
+  moves: Moves,
+  forms: List<Form>?,
+  strays: List<Key>,
+) {
+  var before = Source(), after = Source()
+  for move in moves {
+    write(edit before, move.group)
+    write(edit after, Group { ..move.group, place: move.place, stem: move.stem })
+    if not move.is_alike { continue }
+    for form in move.group.forms {
+      before[Key { place: move.group.place, stem: move.group.stem, form }] = "alike"
+      after[Key { place: move.place, stem: move.stem, form }] = "alike"
+    }
+  }
+
+  hers: Forms? = if forms is some(given) { Forms.of(given + [:other]) } else { none }
+  translated_keys = all_keys().filter(key => wording_of(before, key, hers) is not none) + strays
+  translated = Map.of(translated_keys, key => (key, "first {key.id()}"))
+  release = Release.new(
+    file_of(before, false),
+    file_of(after, true),
+    file_of(translated, true),
+    Saved { ..Saved.empty(), plurals: hers },
+  )
+  for message in release.review.messages {
+    key = all_keys().first_where(key => key.id() == message.id) else panic("it isn't a key")
+    old_key = renamed_from(before, after, key, hers)
+    expect release.hints.get(message.id)?.renamed_from == old_key?.id()
+    if not translated.has(key) and old_key is some(from) {
+      expect message.status is :approved and message.history.last()?.text == translated[from]
+    } else {
+      expect message.history.last()?.text == translated.get(key)
+    }
+  }
+}
