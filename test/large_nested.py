@@ -39,3 +39,18 @@ assert report == (
 del polish["screen0"]["tips"]
 with open("shipped.json") as file:
     assert json.dumps(json.load(file)) == json.dumps(polish)
+
+# The next release moves every screen. Only the titles and the first tips have wordings of their own.
+with open("moved.json", "w") as file:
+    json.dump({"screens": source}, file)
+
+start = time.monotonic()
+subprocess.run(
+    [os.environ["PROGRAM"], "en.json", "moved.json", "pl.json", "out.json"]
+    + ["--plurals", "one,few,many,other", "--export", "shipped.json"],
+    check=True,
+)
+print(f"export after moving: {time.monotonic() - start:.2f} s")
+titles = {f"screen{n}": {"title": f"Title {n}"} for n in range(COUNT)}
+with open("shipped.json") as file:
+    assert json.load(file) == {"@@locale": "pl", "screens": titles}
