@@ -84,6 +84,7 @@ fn gaps(source: Document) -> Gaps {
 // since nothing is exported in the old one's shape.
 pub fn contents(source: Document, hers: Forms?) -> Contents {
   var found = Contents()
+  found.reserve(source.texts.size)
   for id, wording in source.texts { found[id] = Content { wording } }
   forms = hers else return found
   for family in families(source.shape) {
