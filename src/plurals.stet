@@ -83,6 +83,12 @@ fn gaps(source: Document) -> Gaps {
 // Returns the messages that the source has for her language. Unlike `expand`, it refuses no source,
 // since nothing is exported in the old one's shape.
 pub fn contents(source: Document, hers: Forms?) -> Contents {
+  claim if hers is none {
+    every id: Text {
+      result.get(id)?.wording == source.texts.get(id) and result.get(id)?.form is none
+    }
+  }
+
   var found = Contents()
   found.reserve(source.texts.size)
   for id, wording in source.texts { found[id] = Content { wording } }
