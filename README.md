@@ -25,13 +25,47 @@ saved, within a second of each decision. Run the same command to carry on.
 | `s`, `q` | Save now, and quit |
 
 The queue marks a message as stale (`~`), untranslated (`+`), faulty (`!`, since its translation is
-blank or fails a check below), deferred (`»`) or approved (`✓`).
+blank or fails a check below), deferred (`»`) or approved (`✓`). An id that doesn't fit loses its
+beginning, as in `…digest.title`.
 
 The saved file has `words_waiting`, and each message's status and translations, with the wording
 that each was made for. Use the same file for the next release, and all of those are offered again.
 To write just the approved translations, in the form that the application loads, add `--export`:
 
     tmp/main example/en-1.json example/en-2.json example/fr-1.json tmp/fr.review.json --export tmp/fr-2.json
+
+## Renamed messages
+In the example, `file.delete` has become `trash.confirm` with the same wording, so it's approved
+already, and the screen says "Renamed from file.delete". A message is renamed when:
+
+- its new id is in the new source and not the old,
+- its old id is in the old source and not the new,
+- the two have the same wording, byte for byte, and
+- no other id that came or went has that wording.
+
+Once your plural forms are known, both sources have those forms. A form is then compared only with
+the same form of other families, and an ordinary message only with ordinary ones.
+
+A renamed message takes over your translation from its old id, in the review and in an export. One
+that was stale or faulty still is. The old id keeps its translations, as any removed message does,
+and its deferral ends. Taking over isn't a decision: there's nothing to undo, and it's written at the
+next save.
+
+**These renames aren't followed.** The old id's translation is still kept, and is offered if its
+wording is close enough.
+
+- The wording changed too, even by a space or a full stop.
+- Several ids went with that wording, or several came, as when messages are merged or split.
+- The old id is still in the new source, or the new id was in the old one, even with other wording.
+  That covers a copied message, two that swap ids, and items that shift within a list.
+- The new id has a translation of its own, existing or saved, however stale. So a message that moves
+  back to an earlier id gets the translation that it had there. If the existing file already uses
+  the new id, its text has no known wording, and is stale until you keep it.
+- The id went in one release and came in a later one, since only OLD and NEW are compared.
+- With your forms known, a form became an ordinary message or another form, or the reverse. A form
+  that your language lacks stays at its old id.
+- With no forms known, a form that the sources lack, such as `files_few`, stays at its old id, and
+  there's no warning. Give `--plurals` with those two sources, and it follows.
 
 ## Nested catalogs, notes and plural keys
 This is example/nested/en-2.json:
@@ -150,6 +184,13 @@ existing file brings such a text for wording that the old and new sources share.
 of one version: a review that an earlier one saved is checked again. Apart from an undo, only the
 selected message ever changes. That the screen shows that message is only tested.
 
+**Renames.** Given the two sources' messages, just those that meet the four conditions are found to
+be renamed, and no two from the same id. A message has another id's translations only if it was
+renamed from that id, and it has them all if the files have nothing for its new id. Each keeps the
+wording that it was for. One that has a translation of its own keeps it, and takes over none. With no
+forms known, the messages that are compared are just the sources' texts. Which they are once your
+forms are known, and which form each is, is only tested. So is naming the old id.
+
 **Suggestions.** An exact match is never below an approximate one. Any message's translation of the
 same wording is offered, even a removed message's, unless it's blank, was corrected, is the selected
 message's current one, or gives way to five other exact matches. Each suggestion is one of your
@@ -193,6 +234,7 @@ review is checked on every save, and tested.
 ## What's only tested
 Besides what's named above: the highlighting, the screen and its keys, the command line, and reading
 each catalog from the right file, with its shape, ids and notes. A model follows three messages
-through many releases, while all three files change, and another follows a nested catalog while its
-shape and the plural forms do. The tests also include a failing disk, a power cut, two sessions on
-one file, a release of 50,000 messages and a nested export of 140,000.
+through many releases, while they move and all three files change. Others follow a nested catalog
+while its shape and the plural forms change, and while its keys move. The tests also include a
+failing disk, a power cut, two sessions on one file, a release of 50,000 messages and a nested export
+of 140,000, before and after they all move.
