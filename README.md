@@ -166,70 +166,87 @@ Each of the last three is waived if the source has a choice, and has that kind o
 - A panic may lose the decisions since the last save.
 
 ## What's proved
-Each of these holds for any input, if the call returns. That nothing panics is only tested.
+Each rule below is proved for any input, apart from what it calls only tested. That the program never
+panics or hangs is only tested too.
 
-**Placeholders.** A translation can be approved just if it passes the checks above, going by what the
-scanner finds, and isn't blank unless its source is. A copy of the source always can. The scanner
-finds just the placeholders that are written, and their percent signs, as src/syntax.stet defines
-them, in any text that has no choice and no format with a `{` or `%(` inside. In a text that has one,
-finding the placeholders and the choices is only tested. An odd run of apostrophes before a brace or
-a `#` is found in any text. Reading a choice's labels, and which of them a plural may have, is only
-tested. So are which characters count as blank, and which reason a refusal gives.
+The rules share one gap. Before a review starts, the catalogs are read and fitted to your plural
+forms. **It's only tested that every message comes through that step,** with the right id, old
+wording, new wording and place in the file. The proofs take those as given.
 
-**Approvals.** A message is approved only if its latest translation is recorded as made for its
-present wording, byte for byte. A loaded translation keeps the wording that the saved file gives it,
-and only a text that the saved file doesn't have for that message is paired with the old source. In
-the next session an approval stands if the wording is the same, and lapses if it isn't, unless the
-existing file brings such a text for wording that the old and new sources share. That's for sessions
-of one version: a review that an earlier one saved is checked again. Apart from an undo, only the
-selected message ever changes. That the screen shows that message is only tested.
+**Placeholders.**
+- A translation can be approved if, and only if, it passes the checks under "What's checked" and
+  isn't blank. A blank source may have a blank translation, and a copy of the source always passes.
+- Every placeholder in one of the listed styles is found, with any `%` before it, and nothing else is
+  taken for one (src/syntax.stet defines the styles). Other styles, such as `{{ name | upper }}`,
+  `:name` and `%name%`, are just text, so nothing stops you from dropping them.
+- An odd run of apostrophes before a brace or a `#` is always found.
+- Only tested: finding the placeholders and choices in a text that has a choice, or has a format with
+  `{` or `%(` inside. So are reading and judging a choice's labels, which characters count as blank,
+  and which reason a refusal gives.
 
-**Renames.** Given the two sources' messages, just those that meet the four conditions are found to
-be renamed, and no two from the same id. A message has another id's translations only if it was
-renamed from that id, and it has them all if the files have nothing for its new id. Each keeps the
-wording that it was for. One that has a translation of its own keeps it, and takes over none. With no
-forms known, the messages that are compared are just the sources' texts. Which they are once your
-forms are known, and which form each is, is only tested. So is naming the old id.
+**Approvals.**
+- A message is approved only if its latest translation was made for its present wording, byte for
+  byte.
+- A saved translation keeps the wording that it was saved with. A text in the existing file counts as
+  made for the old wording, unless the saved review already has that text for that message.
+- In the next session, an approval stands if the wording is the same, and lapses if it isn't. There
+  are two exceptions. A new text in the existing file takes over if OLD and NEW have the same wording.
+  And a review from an earlier version of this program has to pass today's checks.
+- Apart from an undo, only the selected message ever changes. That it's the one on the screen is only
+  tested.
 
-**Suggestions.** An exact match is never below an approximate one. Any message's translation of the
-same wording is offered, even a removed message's, unless it's blank, was corrected, is the selected
-message's current one, or gives way to five other exact matches. Each suggestion is one of your
-translations, with the wording that it was for, and they're brought up to date after every move and
-decision. Which approximate matches are offered, and their order, is only tested.
+**Renames.**
+- A message counts as renamed if, and only if, it meets the four conditions. No two come from one id.
+- A message starts with another id's translations only if it was renamed from that id. It gets them
+  all if your files have nothing for its new id, each with the wording that it was made for.
+- A message that has a translation of its own keeps it, and takes over none.
+- Only tested: which messages and forms are compared once your forms are known, and naming the old id.
 
-**Numbers.** If numbers are carried, each one that changed is the only one with its digits in the
-earlier wording and in the translation, of those that are written in 0 to 9. It gets the new digits
-with the translation's separators, and every other byte stays. That the named placeholders stay the
-same is checked on every carry, which is given up if they don't. It's only tested where one number
-ends and the next begins, that a clear case is carried at all, and that a carry is stopped by a
-changed unit, sign or label, an unclear date, a code such as `MP3` or `2FA`, or digits of another
-script.
+**Suggestions.**
+- An exact match is never below an approximate one.
+- Every translation of the same wording is offered, even a removed message's. The exceptions are one
+  that's blank, one that you corrected in that message, the selected message's current one, and any
+  beyond five exact matches.
+- Each suggestion is one of your translations, perhaps with numbers carried, and has the wording that
+  it was made for. The list is brought up to date after every move and decision.
+- Only tested: which approximate matches are offered, and their order.
 
-**Words waiting.** The review has every message of the new source, and the count, which is the one
-that's saved, is the total for all that aren't approved, deferred or not. Splitting a text into
-words is only tested.
+**Numbers.**
+- A changed number is carried only if its digits, in 0 to 9, appear as a number just once in the
+  earlier wording and once in the translation.
+- It gets the new digits with the translation's separators, and every other byte stays.
+- That the named placeholders stay the same is checked on every carry, which is given up if they don't.
+- Only tested: where one number ends and the next begins, and that a clear case is carried at all. So
+  is stopping for a changed unit, sign or label, an unclear date, a code such as `MP3` or `2FA`, or
+  digits of another script.
 
-**Plural keys.** Once your forms are known, every family of the new source, at any depth, has a key
-for each of them, whose message is in the review, and so is approved or counted. The saved review
-has your forms. Which id and wording a form gets, old or new, is only tested. So are the forms'
-order, the source's `X_zero`, leaving out a form that you lack, the warning, and that a source is
-refused for your forms only if it uses one's key or id for something else.
+**Words waiting.** The count, which is also the one that's saved, covers every message that isn't
+approved, deferred or not. Splitting a text into words is only tested.
 
-**Your translations.** Loading keeps every saved translation and every existing text that isn't
-empty. A decision only adds to a message's translations, and an undo puts the message back as it was
-before the latest one. The saved form has them all, even those of removed messages, reads back as it
-was written, and gives them all to the next session, whatever the other three files hold by then.
-Writing it to the disk is only tested.
+**Plural keys.**
+- Once your forms are known, every family of the new source, at any depth, has a message for each of
+  them, which is either approved or counted as waiting. The saved review has your forms.
+- Only tested: the forms' order, the source's `X_zero`, leaving out a form that you lack, the warning,
+  and refusing a source only when it uses a form's key or id for something else.
 
-**The export.** At each place where the new source has a message, even in a list, an export has the
-approved translation for that message's id, unless it's waiting or its list has one that is. It has
-no other text. The file is JSON that means just that, if it has no `@@locale`. Adding that is only
-tested, and so are the order of keys, which empty objects are left out, and the counts that are
-printed.
+**Your translations.**
+- Loading keeps every saved translation, and every existing text that isn't empty.
+- A decision only adds to a message's translations, and an undo puts the message back as it was.
+- The saved review has them all, even those of removed messages. It reads back as it was written, and
+  the next session gets them all, whatever the other three files hold by then.
+- Only tested: writing it to the disk.
 
-**Files.** Only a save or an export writes a file. An export is written only after its target was
-found to be none of the other four files. That a save leaves alone a file that isn't this session's
-review is checked on every save, and tested.
+**The export.**
+- Each approved translation is at its message's place, even in a list, unless that list has a message
+  that's waiting. The export has no other text.
+- The file is JSON that holds just that. If it begins with `@@locale`, this is only tested.
+- Only tested: the order of keys, which empty objects are left out, and the counts that are printed.
+
+**Files.**
+- Only a save or an export writes a file.
+- Every export first checks that its target is none of the other four files. That check misses a
+  symbolic link to a review that hasn't been saved yet (see REVIEWS.md).
+- Every save first checks that it replaces only this session's review. That check is only tested.
 
 ## What's only tested
 Besides what's named above: the highlighting, the screen and its keys, the command line, and reading
