@@ -1,8 +1,8 @@
 // These tests run the real main on a simulated machine.
 import extra/tui
 import server/scenarios {
-  CommandResult, HostProcess, becomes_true, power_loss, read_file, run_command, set_disk_fault,
-  start_command, wait, write_file,
+  CommandResult, HostProcess, becomes_true, power_loss, read_file, remove_file, run_command,
+  set_disk_fault, start_command, wait, write_file,
 }
 import unix
 import ./samples
@@ -557,5 +557,37 @@ test "an old source that leaves no place for a form that she needs isn't refused
   old_sources = `{"a":{"n_one":"1","n_other":"N"},"a.n_few":"F"}`
   with_files(old_sources, `{"b":"F"}`, `{"a.n_few":"f"}`, () => {
     _ = expect_export(`{"b":"f"}`, "--plurals few,other")
+  })
+}
+
+// Runs a scene once her approval of "Ouvrir" has been saved. It also gets the review as it was
+// before that.
+fn after_saving_ouvrir(scene: fn(HostProcess, Text)) {
+  with_files(`{"a":"Save"}`, `{"a":"Save","b":"Open"}`, `{"a":"Enregistrer"}`, () => {
+    process = start("1 word waiting")
+    press(process, "s", "Saved")
+    earlier = read_file("out.json") else panic("it wasn't saved")
+    press(process, "eOuvrir\r", "Approved b")
+    wait(2s)
+    scene(process, earlier)
+  })
+}
+
+test "if an earlier review is put back, q stays and Ctrl-C prints her approvals" with scenarios {
+  tries_q = each(true, false)
+  after_saving_ouvrir((process, earlier) => {
+    write_file("out.json", earlier)
+    if tries_q { press(process, "q", "Not saved") }
+    process.type_text("\x03")
+    expect process.wait_for_exit(5s) == 1 and screen(process).contains(`"text": "Ouvrir"`)
+    expect read_file("out.json") == earlier
+  })
+}
+
+test "a review that was removed is written again at q" with scenarios {
+  after_saving_ouvrir((process, _) => {
+    remove_file("out.json")
+    quit(process)
+    _ = expect_export(`{"a":"Enregistrer","b":"Ouvrir"}`)
   })
 }
