@@ -87,6 +87,9 @@ fn run_on_screen(edit app: App, edit file: SaveFile) -> ui.Ending {
 fn finish(review: Review, edit file: SaveFile) {
   claim if succeeds { not file.is_behind(review) }
 
+  // An earlier save isn't enough, since the file may have changed after it.
+  claim before saving.summary(_, _) { SaveFile.save returned _ }
+
   if review.revision == 0 and not file.is_behind(review) {
     return Console.print("No changes. {review.describe_waiting()}")
   }

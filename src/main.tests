@@ -591,3 +591,48 @@ test "a review that was removed is written again at q" with scenarios {
     _ = expect_export(`{"a":"Enregistrer","b":"Ouvrir"}`)
   })
 }
+
+table Work            | keys: Str    | has_saved: Bool | has_approval: Bool {
+  looks               | "\x1b[B"     | false           | false
+  saves               | "s"          | true            | false
+  approves            | "eOuvrir\r"  | true            | true
+  approves_and_saves  | "eOuvrir\rs" | true            | true
+  approves_and_undoes | "eOuvrir\ru" | true            | false
+}
+
+type Mishap = nothing | removed | replaced(Text)
+
+test "however she leaves, the file has her work, or else she's told and it's printed"
+    with scenarios {
+  work = each(Work.all)
+  mishap: Mishap = each(:nothing, :removed, :replaced(Saved.empty().encode()), :replaced(""))
+  (keys, signal): (Str, unix.SignalKind?) =
+    each(("q", none), ("\x03", none), ("", :term), ("", :hup))
+  with_files(`{"a":"Save"}`, `{"a":"Save","b":"Open"}`, `{"a":"Enregistrer"}`, () => {
+    process = start("1 word waiting")
+    process.type_text(work.keys)
+    wait(2s)
+    hers = read_file("out.json")
+    expect (hers is not none) == work.has_saved
+    expect (hers?.contains("Ouvrir") == true) == work.has_approval
+    if mishap is :removed and work.has_saved { remove_file("out.json") }
+    if mishap is :replaced(contents) { write_file("out.json", contents) }
+
+    is_refused = work.has_saved and mishap is :replaced(_)
+    if signal is some(kind) { process.signal(kind) } else { process.type_text(keys) }
+    if is_refused and keys == "q" {
+      press(process, "", "Not saved")
+      expect not screen(process).contains("Saved")
+      process.type_text("\x03")
+    }
+
+    code = process.wait_for_exit(5s) else panic("it didn't leave")
+    if signal is none {
+      expect code == if is_refused { 1 } else if keys == "q" { 0 } else { 130 }
+    }
+
+    expect read_file("out.json") == if mishap is :replaced(contents) { contents } else { hers }
+    expect screen(process).contains("Ouvrir") == (is_refused and work.has_approval)
+    if is_refused or not work.has_saved { expect not screen(process).contains("Saved") }
+  })
+}
