@@ -23,6 +23,7 @@
 9. Each plural form that I need is approved for its present wording, or is counted as waiting.
 10. A translation follows a message only when there's no doubt which one was renamed.
 11. A rename never replaces a translation that the new id already has.
+12. The program never says that my work is saved when the file doesn't have it.
 
 ## Other rules
 - A catalog is an object at its top. One that repeats a key in an object is refused, even if the ids
@@ -95,6 +96,8 @@
 - A save never replaces a file that isn't a saved review, or one that someone else has changed since
   it was read. While saving fails, the screen says so and `q` doesn't leave. Ctrl-C does, and prints
   that session's approvals.
+- Once a session has saved, leaving it in any way looks at the file again, as `s` does. A review that
+  was removed is written again, and one that was replaced is a save that fails.
 - An export won't overwrite any of the other four files. It mentions what it held back only if that's
   something, and one waiting message holds back the whole of the outermost list that it's in.
 - The exit code is 0 after `q` or an export, 130 after Ctrl-C, 1 if a file or the terminal can't be

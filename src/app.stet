@@ -7,7 +7,7 @@ import ./review { Review }
 import ./suggestions { Suggestion }
 
 // The outcome of her last action.
-pub type Notice = done(Text) | problem(Text)
+pub type Notice = done(Text) | saved(Text) | problem(Text)
 
 pub type App {
   pub readonly review: Review,

@@ -90,18 +90,19 @@ fn finish(review: Review, edit file: SaveFile) {
   // An earlier save isn't enough, since the file may have changed after it.
   claim before saving.summary(_, _) { SaveFile.save returned _ }
 
-  if review.revision == 0 and not file.is_behind(review) {
-    return Console.print("No changes. {review.describe_waiting()}")
-  }
-
-  if file.is_behind(review) {
+  has_changes = review.revision != 0 or file.is_behind(review)
+  if has_changes or file.is_needed(review) {
     file.save(review) catch e {
       Console.print(json.pretty(json.encode(review.new_approvals())))
       fail Failure { message: "can't save, so what you approved is printed above: {e}" }
     }
   }
 
-  Console.print(saving.summary(review, file))
+  if has_changes {
+    Console.print(saving.summary(review, file))
+  } else {
+    Console.print("No changes. {review.describe_waiting()}")
+  }
 }
 
 fn export(release: Release, target: cli.File, options: Options) {

@@ -636,3 +636,11 @@ test "however she leaves, the file has her work, or else she's told and it's pri
     if is_refused or not work.has_saved { expect not screen(process).contains("Saved") }
   })
 }
+
+test "q leaves on a full disk if the file already has her work" with scenarios {
+  after_saving_ouvrir((process, _) => {
+    set_disk_fault(:full, optional: true)
+    quit(process)
+    expect screen(process).contains("Saved out.json")
+  })
+}

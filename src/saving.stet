@@ -14,7 +14,8 @@ pub type SaveFile {
   // What the file may hold, if nobody else has changed it. A save that fails may still have
   // replaced it, and then there are two possibilities.
   own_contents: List<List<u8>>,
-  revision: Int? = 0,  // that of the review at the last save, or none if that failed
+  revision: Int? = 0,       // that of the review at the last save, or none if that failed
+  has_saved: Bool = false,  // in this session
 }
 
 // `contents` is what was read from the file, or none if it's missing.
@@ -24,13 +25,27 @@ pub fn SaveFile.new(take path: Path, take contents: List<u8>?) -> SaveFile {
 
 pub fn SaveFile.is_behind(self, review: Review) -> Bool { @revision != review.revision }
 
+// A session in which she has only looked leaves the file alone, whatever has happened to it.
+pub fn SaveFile.is_needed(self, review: Review) -> Bool { @has_saved or @is_behind(review) }
+
 // Fails with `changed` instead of overwriting what someone else has written.
 pub fn SaveFile.save(edit self, review: Review) {
   // A save that fails leaves the file behind, so that it's tried again.
-  claim if succeeds { not @is_behind(review) and io.update returned _ }
+  claim if succeeds { @has_saved and not @is_behind(review) }
   claim if fails { @is_behind(review) }
   claim before io.update(path, _, _, _) { path == old @path }
 
+  // It succeeds only by writing the file, or by finding that it still holds the last save.
+  claim if succeeds {
+    io.update returned _ or any io.read(path, _) returned found {
+      path == @path
+        and @own_contents.has(found)
+        and old @has_saved
+        and not (old self).is_behind(review)
+    }
+  }
+
+  if @has_saved and not @is_behind(review) and @is_untouched() { return }
   contents = review.to_saved().encode().into_bytes()
   var own = replace(edit @own_contents, [])
   io.update(@path, wait: max_wait, f: found => {
@@ -49,27 +64,37 @@ pub fn SaveFile.save(edit self, review: Review) {
 
   @own_contents = [contents]
   @revision = review.revision
+  @has_saved = true
+}
+
+// If the file can't be read, trying to save it will say why.
+fn SaveFile.is_untouched(self) -> Bool {
+  found = io.read(@path) catch _ { return false }
+  @own_contents.has(found)
 }
 
 // The part of the view that saves, by itself and at a key.
 pub fn handle_events(edit app: App, edit file: SaveFile) {
+  claim before summary(_, _) { SaveFile.save returned _ }
+
   if file.is_behind(app.review) and ui.every("autosave", autosave_interval) {
     _ = try_save(edit app, edit file)
   }
 
   if app.draft is not none { return }
   if ui.is_pressed(:char('s'), help: "save") and try_save(edit app, edit file) {
-    app.notice = :done(summary(app.review, file))
+    app.notice = :saved(summary(app.review, file))
   }
 
   if ui.is_pressed(:char('q'), help: "quit") {
-    if not file.is_behind(app.review) or try_save(edit app, edit file) { ui.quit() }
+    if not file.is_needed(app.review) or try_save(edit app, edit file) { ui.quit() }
   }
 }
 
 fn try_save(edit app: App, edit file: SaveFile) -> Bool {
   file.save(app.review) catch e {
     app.save_problem = "Not saved: {e}. Ctrl-C leaves, and prints what you approved."
+    if app.notice is some(:saved(_)) { app.notice = none }
     return false
   }
 

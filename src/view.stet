@@ -86,7 +86,7 @@ fn editor(edit app: App) {
 
 fn notice_line(notice: Notice) {
   match notice {
-    :done(text) => ui.text(text)
+    :done(text) | :saved(text) => ui.text(text)
     :problem(text) => ui.text(text, style: Style { color: :red, bold: true })
   }
 }
