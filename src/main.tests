@@ -1,8 +1,9 @@
 // These tests run the real main on a simulated machine.
+import file_details
 import extra/tui
 import server/scenarios {
-  CommandResult, HostProcess, becomes_true, power_loss, read_file, remove_file, run_command,
-  set_disk_fault, start_command, wait, write_file,
+  CommandResult, HostProcess, becomes_true, main_host, power_loss, read_file, remove_file,
+  run_command, set_disk_fault, start_command, wait, write_file,
 }
 import unix
 import ./samples
@@ -642,5 +643,45 @@ test "q leaves on a full disk if the file already has her work" with scenarios {
     set_disk_fault(:full, optional: true)
     quit(process)
     expect screen(process).contains("Saved out.json")
+  })
+}
+
+const source_save = `{"a":"Save"}`
+
+// Runs a scene in which her German review is saved as de.json, and her French one isn't saved yet.
+fn beside_german_review(scene: fn()) {
+  with_files(source_save, source_save, `{"a":"Enregistrer"}`, () => {
+    write_file(
+      "de.json",
+      samples.review_of(source_save, source_save, `{"a":"Speichern"}`).to_saved().encode(),
+    )
+    scene()
+  })
+}
+
+fn link(at: Path, to: Path) {
+  main_host().run_function(() => file_details.make_symlink(to, at))
+}
+
+fn expect_refused(target: Str, reason: Str) {
+  before = read_file(target)
+  result = run_command("{arguments} --export {target}")
+  expect result.exit_code == 1 and result.stderr.contains(reason) and result.stdout == ""
+  expect read_file(target) == before
+}
+
+test "an export doesn't replace another language's review, even through a link" with scenarios {
+  beside_german_review(() => {
+    link("link.json", to: "de.json")
+    expect_refused(each("de.json", "link.json"), "is a saved review")
+    expect read_file("de.json")?.contains("Speichern") == true
+  })
+}
+
+test "an export doesn't reach a review that hasn't been saved yet through a link" with scenarios {
+  beside_german_review(() => {
+    if each(true, false) { link("x.json", to: "out.json") } else { link("out.json", to: "x.json") }
+    expect_refused("x.json", "would take the place of out.json")
+    expect read_file("out.json") is none and read_file("x.json") is none
   })
 }
