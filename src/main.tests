@@ -685,3 +685,54 @@ test "an export doesn't reach a review that hasn't been saved yet through a link
     expect read_file("out.json") is none and read_file("x.json") is none
   })
 }
+
+// What a file holds.
+table Contents | is_review: Bool | text: Str {
+  review       | true            | `{"words_waiting":0,"messages":{"a":{"status":"waiting","translations":[]}}}`
+  edited       | true            | "\u{feff}\{\"messages\": \{},\r\n\"words_waiting\": 3}\r\n"
+  newer_review | true            | `{"words_waiting":0,"messages":{"a":{"status":"new"}},"more":1}`
+  no_texts     | false           | `{}`
+  export       | false           | `{"a":"Sauver"}`
+  look_alike   | false           | `{"words_waiting":"0","messages":{"a":{"status":"waiting"}}}`
+  not_json     | false           | "words_waiting, messages"
+  nothing      | false           | ""
+}
+
+test "an export replaces any file but a review, whichever version saved that" with scenarios {
+  contents = each(Contents.all)
+  with_files(source_save, source_save, `{"a":"Enregistrer"}`, () => {
+    write_file("fr.new.json", contents.text)
+    if contents.is_review {
+      expect_refused("fr.new.json", "is a saved review")
+    } else {
+      _ = expect_export(`{"a":"Enregistrer"}`)
+    }
+  })
+}
+
+// OUT and the export's target each have two links to go through, or fewer.
+test "an export is refused just if its links end at a review, or where those of OUT do"
+    with scenarios {
+  (out_links, target_links) = (each(0..=2), each(0..=2))
+  (is_same_place, is_saved) = (each(true, false), each(true, false))
+  place = if is_same_place { "files/fr" } else { "files/de" }
+  review = Saved.empty().encode()
+  with_files(source_save, source_save, `{"a":"Enregistrer"}`, () => {
+    write_file("files/other", "")
+    if is_saved { write_file(place, review) }
+    link("files/out", to: "fr")
+    link("out", to: "files/out")
+    link("files/target", to: if is_same_place { "../files/fr" } else { "../files/de" })
+    link("target", to: "./files/target")
+
+    out = ["files/fr", "files/out", "out"][out_links]
+    target = [place, "files/target", "target"][target_links]
+    result = run_command("old.json new.json fr.json {out} --export {target}")
+    if is_same_place or is_saved {
+      expect result.exit_code == 1
+      expect read_file(place) == if is_saved { review } else { none }
+    } else {
+      expect result.exit_code == 0 and read_file(place)?.contains("Enregistrer") == true
+    }
+  })
+}
