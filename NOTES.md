@@ -23,7 +23,8 @@
 9. Each plural form that I need is approved for its present wording, or is counted as waiting.
 10. A translation follows a message only when there's no doubt which one was renamed.
 11. A rename never replaces a translation that the new id already has.
-12. The program never says that my work is saved when the file doesn't have it.
+12. The program never says that my work is saved when the file doesn't have it, and no export
+    replaces a review.
 
 ## Other rules
 - A catalog is an object at its top. One that repeats a key in an object is refused, even if the ids
@@ -98,7 +99,10 @@
   that session's approvals.
 - Once a session has saved, leaving it in any way looks at the file again, as `s` does. A review that
   was removed is written again, and one that was replaced is a save that fails.
-- An export won't overwrite any of the other four files. It mentions what it held back only if that's
-  something, and one waiting message holds back the whole of the outermost list that it's in.
+- An export won't overwrite any of the other four files, even through a link to a review that isn't
+  saved yet. Nor will it replace another review, which is any JSON object with a whole number for
+  `words_waiting` and an object for `messages`, or a file that it can't read to find out.
+- An export mentions what it held back only if that's something, and one waiting message holds back
+  the whole of the outermost list that it's in.
 - The exit code is 0 after `q` or an export, 130 after Ctrl-C, 1 if a file or the terminal can't be
   used, and 2 for a wrong command line.

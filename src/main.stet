@@ -2,6 +2,7 @@
 //
 // Takes a translator through the messages whose source wording has changed.
 import cli
+import file_details
 import io
 import json
 import screen_io { ScreenIo }
@@ -106,7 +107,7 @@ fn finish(review: Review, edit file: SaveFile) {
 }
 
 fn export(release: Release, target: cli.File, options: Options) {
-  // It writes the approved translations, and not over a file that was loaded.
+  // It writes the approved translations, and not over a file that was loaded or a review.
   claim never uses files except [files.read, io.save]
   claim before io.save(path, contents, _) {
     contents == release.shape.export(release.review.approved_catalog()).encode(release.locale)
@@ -114,11 +115,13 @@ fn export(release: Release, target: cli.File, options: Options) {
       and io.is_same_file(path, options.new_sources.path()) returned false
       and io.is_same_file(path, options.existing.path()) returned false
       and io.is_same_file(path, options.out.path()) returned false
-      and io.is_within(path, options.out.path()) returned false
+      and leads_into(path, options.out.path()) returned false
+      and holds_review(path) returned false
   }
 
   approved = release.review.approved_catalog()
   exported = release.shape.export(approved)
+  encoded = exported.encode(release.locale)
   {
     for input in [options.old_sources, options.new_sources, options.existing, options.out] {
       if io.is_same_file(target.path(), input.path()) {
@@ -127,11 +130,15 @@ fn export(release: Release, target: cli.File, options: Options) {
     }
 
     // `is_same_file` is false for a review that hasn't been saved yet.
-    if io.is_within(target.path(), options.out.path()) {
+    if leads_into(target.path(), options.out.path()) {
       fail Failure { message: "the export would take the place of {options.out}" }
     }
 
-    io.save(target.path(), exported.encode(release.locale))
+    if holds_review(target.path()) {
+      fail Failure { message: "{target} is a saved review, so the export won't replace it" }
+    }
+
+    io.save(target.path(), encoded)
   } catch io.Error(e) {
     fail Failure { message: "can't export: {e}" }
   }
@@ -144,6 +151,21 @@ fn export(release: Release, target: cli.File, options: Options) {
 
   if release.warning is some(warning) { Log.line("restale: {system.unquoted_line(warning)}") }
   Console.print("{report}. {release.review.describe_waiting()}")
+}
+
+// `is_within` alone doesn't follow a link to a file that's missing, though a save does.
+fn leads_into(path: Path, place: Path) -> Bool {
+  io.is_within(destination(path), destination(place))
+}
+
+// The file that a save to `path` would write. A link that a save wouldn't follow stands for itself.
+fn destination(path: Path) -> Path {
+  file_details.resolve_link(path) catch io.Error { reason: :denied, .. } { path }
+}
+
+// A device or a pipe isn't read, since that could wait forever.
+fn holds_review(path: Path) -> Bool {
+  io.stat(path)?.kind == :file and saved.is_review(io.read(path))
 }
 
 fn run(options: Options) -> u8 {

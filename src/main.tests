@@ -691,6 +691,7 @@ table Contents | is_review: Bool | text: Str {
   review       | true            | `{"words_waiting":0,"messages":{"a":{"status":"waiting","translations":[]}}}`
   edited       | true            | "\u{feff}\{\"messages\": \{},\r\n\"words_waiting\": 3}\r\n"
   newer_review | true            | `{"words_waiting":0,"messages":{"a":{"status":"new"}},"more":1}`
+  merged       | true            | `{"words_waiting":0,"messages":{"a":{},"a":{}}}`
   no_texts     | false           | `{}`
   export       | false           | `{"a":"Sauver"}`
   look_alike   | false           | `{"words_waiting":"0","messages":{"a":{"status":"waiting"}}}`

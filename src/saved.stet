@@ -36,4 +36,14 @@ pub fn Saved.encode(self) -> Text { json.pretty(json.encode(self)) + "\n" }
 
 pub fn decode(contents: [u8]) -> Saved { json.decode_saved<Saved>(contents) }
 
+// What every version's saved review has. No export does, since it has no numbers.
+data Outline is Json { words_waiting: Int, messages: AnyObject }
+data AnyObject is Json {}
+
+// This is true even of a review that `decode` refuses, such as one that a newer version saved.
+pub fn is_review(contents: [u8]) -> Bool {
+  _ = json.decode<Outline>(contents) catch _ { return false }
+  true
+}
+
 pub proof fn reads_back(saved: Saved) { claim decode(saved.encode()) == saved }
