@@ -68,6 +68,69 @@ test "a message that's removed and brought back has its translation" {
   expect resumed(review, `{}`, `{"a": "One"}`, `{}`).messages[0].status is :approved
 }
 
+const delete = `{"a":"Delete"}`
+const supprimer = `{"a":"Supprimer"}`
+const garder = `{"a":"Garder"}`
+
+fn after_bad_commit() -> Review {
+  resumed(review_of(delete, delete, supprimer), delete, delete, garder)
+}
+
+test "a change that's taken back in the existing file is withdrawn, and its text is kept" {
+  reverted = resumed(after_bad_commit(), delete, delete, supprimer)
+  for review in [reverted, resumed(reverted, delete, delete, supprimer)] {
+    expect review.approved_catalog()["a"] == "Supprimer" and review.words_waiting() == 0
+    expect review.messages[0].history.any(translation => translation.text == "Garder")
+  }
+}
+
+test "what she corrects or keeps stands against a text that the review already has" {
+  var review = after_bad_commit()
+  hers = each("Effacer", "Garder")
+  review.approve(0, hers)
+  expect resumed(review, delete, delete, each(supprimer, garder)).approved_catalog()["a"] == hers
+}
+
+test "her own translation comes back when a faulty text is taken back, and then it stands" {
+  source = `{"a":"Hi {name}"}`
+  var review = review_of(`{}`, source, `{}`)
+  review.approve(0, `Salut {name}`)
+  review = resumed(review, source, source, `{"a":"Salut"}`)
+  expect review.words_waiting() == 1
+  for existing in [`{"a":"Salut {name}"}`, `{"a":"Salut"}`] {
+    review = resumed(review, source, source, existing)
+    expect review.approved_catalog().get("a") == `Salut {name}` and review.words_waiting() == 0
+  }
+}
+
+test "a text that was made for other wording doesn't come back" {
+  review = resumed(review_of(`{"a":"Keep"}`, delete, garder), delete, delete, supprimer)
+  expect resumed(review, delete, delete, garder).approved_catalog()["a"] == "Supprimer"
+}
+
+test "what an earlier version saved may be hers, so only a later change can be taken back" {
+  file = decode(`
+    {
+      "words_waiting": 0,
+      "messages": {
+        "a": {
+          "status": "approved",
+          "translations": [
+            {"source": "Delete", "text": "Supprimer"},
+            {"source": "Delete", "text": "Garder"}
+          ]
+        }
+      }
+    }
+    `)
+  var review = review_of(delete, delete, each(supprimer, garder), file)
+  expect review.approved_catalog()["a"] == "Garder"
+  expect resumed(review, delete, delete, supprimer).approved_catalog()["a"] == "Garder"
+
+  review = resumed(review, delete, delete, `{"a":"Jeter"}`)
+  expect resumed(review, delete, delete, supprimer).approved_catalog()["a"] == "Supprimer"
+}
+
 const under_a = `{"a": "Two"}`
 const under_b = `{"b": "Two"}`
 
