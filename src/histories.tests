@@ -16,6 +16,7 @@ type Step =
   | move(from: Id, to: Id)  // The new source gives one id's wording to another.
   | release(is_exported: Bool)  // The new source becomes the old one.
   | translate_elsewhere(Id, has_name: Bool)  // The existing file gets a text that's new.
+  | revert_elsewhere(Id, choice: u8)  // It gets one of the texts that the message has had.
   | clear_elsewhere(Id)
   | approve(Id, has_name: Bool)
   | keep(Id)
@@ -27,6 +28,8 @@ data Record {
   current: Text? = none,
   made_for: Wording? = none,  // that of the current text
   texts: Set<Text> = Set(),
+  pairs: Set<(Text, Wording?)> = Set(),  // each text, with each wording that it was made for
+  hers: Set<(Text, Wording?)> = Set(),   // those that she has approved herself
   is_deferred: Bool = false,
 }
 
@@ -73,12 +76,16 @@ fn World.restart(edit self) {
   for id in Id.all {
     edit record = @records[id]
     (before, now) = (@old_sources.get(id), @new_sources.get(id))
-    if @existing.get(id.name) is some(text) and text != "" and not record.texts.has(text) {
+    text = @existing.get(id.name) else continue
+    if text != "" and not record.texts.has(text) {
       record.texts.add(text)
+      record.pairs.add((text, before))
       if now is none or record.made_for != now or before == now {
         record.current = text
         record.made_for = before
       }
+    } else if record.current is some(current) and not record.hers.has((current, record.made_for)) {
+      if record.pairs.has((text, record.made_for)) { record.current = text }
     }
   }
 
@@ -120,9 +127,11 @@ fn World.approve(edit self, id: Id, text: Str) {
   }
 
   @review.approve(position, text)
-  var texts = @records[id].texts
-  texts.add(text)
-  @decide(id, Record { current: text, made_for: wording, texts })
+  var record = Record { ..@records[id], current: text, made_for: wording, is_deferred: false }
+  record.texts.add(text)
+  record.pairs.add((text, wording))
+  record.hers.add((text, wording))
+  @decide(id, record)
 }
 
 // `number` makes each text that's written differ from all the others.
@@ -137,6 +146,10 @@ fn World.take_step(edit self, step: Step, number: Size) {
       if is_exported { @existing = @review.approved_catalog() }
     }
     :translate_elsewhere(id, has_name) => @existing[id.name] = texts[Int(has_name)]
+    :revert_elsewhere(id, choice) => {
+      known = @records[id].texts.keys()
+      if not known.is_empty() { @existing[id.name] = known[choice % known.size] }
+    }
     :clear_elsewhere(id) => @existing[id.name] = ""
     :approve(id, has_name) => return @approve(id, texts[Int(has_name)])
     :keep(id) => return @approve(id, copy @records[id].current else return)
@@ -227,6 +240,21 @@ test "and for any four steps of a message that moves between two ids" {
   }
 
   try_every_step(world, choices, 4)
+}
+
+test "and for any five steps while the existing file changes and changes back" {
+  choices: List<Step> = [
+    :translate_elsewhere(:a, each(false, true)),
+    :revert_elsewhere(:a, 0),
+    :revert_elsewhere(:a, 1),
+    :approve(:a, false),
+    :keep(:a),
+    each(Step.undo, :reword(:a, :long), :reword(:a, none)),
+    :release(false),
+  ]
+  var world = World.new()
+  world.take_step(:translate_elsewhere(:a, false), 0)
+  try_every_step(world, choices, 5)
 }
 
 fn try_every_step(world: World, choices: [Step], steps_left: Size) {
