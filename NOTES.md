@@ -1,12 +1,9 @@
 # Notes
 
 ## Open questions about the spec
-- **Does the screen name the old id of a renamed message that took nothing over?** Yes, of every
-  renamed message. Otherwise the name would vanish at the first save, which makes the translation
-  that it took its own.
-- **With no forms known, should I be warned that `files_few` stays behind when `files` is renamed to
-  `docs`?** There's no warning, as before, since it goes by the new source's families. The translation
-  is kept, and follows once I give `--plurals` with those two sources.
+- **I correct EXISTING's `A` to `B`, a new `C` in EXISTING replaces that, and then EXISTING goes back
+  to `A`. Which is current?** `A`, since `C` came from EXISTING and I haven't approved one since. My
+  `B` is kept, but it was `C` that displaced it, and it returns only if EXISTING gives it.
 
 ## Rules that must always hold
 1. An approved translation has exactly its source's named placeholders, in a form that the
@@ -25,6 +22,7 @@
 11. A rename never replaces a translation that the new id already has.
 12. The program never says that my work is saved when the file doesn't have it, and no export
     replaces a review.
+13. No text in EXISTING that the review already has displaces a translation that I approved myself.
 
 ## Other rules
 - A catalog is an object at its top. One that repeats a key in an object is refused, even if the ids
@@ -64,9 +62,16 @@
 - Where the saved file and the existing file have the same text for a message, the saved file says
   which wording it was for. A text that's new in the existing file becomes the current translation,
   unless that would displace one for the new wording with one for other wording.
+- If the current translation came from the existing file, and that goes back to a text that was saved
+  for the same wording as the current one, that text is current again, even if it's stale or the
+  message is removed. Two texts with no known wording count as having the same one. If I had approved
+  the text that returns, it's mine again, so the withdrawn one can't displace it a second time.
+- Approving a text that came from the existing file makes it mine, even if it counted as approved
+  already. So that's a decision, which is saved and can be undone.
 - A renamed message takes over its old id's earlier translations along with the current one, each
   with the wording that it was for. So one that was stale or faulty still is. An empty text in the
   existing file, or a saved entry with no translations, isn't a translation of its own.
+- The screen names the old id of every renamed message, even one that took nothing over.
 - The old id's deferral doesn't pass to the new one. Correcting a renamed message doesn't correct the
   old id's translation, which is still offered, as any removed message's is.
 - An id that doesn't fit in the queue, the title or a suggestion's heading loses its beginning.
@@ -80,7 +85,7 @@
   Japanese are counted by the character.
 - An exact match has the same wording, byte for byte. An approximate one shares at least half of the
   two wordings' words, in order, ignoring case, and is shown as 99% at most. In a tie, the message's
-  own translation comes first. A translation that she went on to correct isn't offered.
+  own translation comes first. A translation that was corrected or withdrawn isn't offered.
 - Numbers are carried into a suggestion, never by `k`, and either all the changed ones are or none.
   Both wordings must have as many numbers, the same text between them, the same sign or currency on
   the first and the same word after the last, even past tags, brackets and emphasis. So "10 MB" isn't

@@ -12,6 +12,12 @@ pub spec fn saved_history(saved: Saved, id: Str) -> [Translation] {
   if saved.messages.get(id) is some(entry) { entry.translations } else { [] }
 }
 
+// The existing file's text for this id, unless that means "not translated".
+spec fn existing_text(old_sources: Catalog, existing: Catalog, id: Str) -> Str? {
+  text = try existing.get(id)
+  if text.is_empty() and old_sources.get(id) != "" { none } else { text }
+}
+
 // The existing file's translation for this id, unless the saved file has that text already.
 pub spec fn new_arrival(
   old_sources: Catalog,
@@ -19,10 +25,17 @@ pub spec fn new_arrival(
   saved: Saved,
   id: Str,
 ) -> Translation? {
-  text = try existing.get(id)
-  if text.is_empty() and old_sources.get(id) != "" { return none }
+  text = try existing_text(old_sources, existing, id)
   if saved_history(saved, id).any(known => known.text == text) { return none }
-  Translation { source: old_sources.get(id), text }
+  Translation { source: old_sources.get(id), text, is_from_existing: true }
+}
+
+// If the current translation came from the existing file, which has now gone back to `text`, this
+// is the earlier translation of the same wording that has that text.
+pub spec fn reverted_to(known: [Translation], text: Str) -> Translation? {
+  current = try known.last()
+  if not current.is_from_existing or current.text == text { return none }
+  known.last_where(earlier => earlier.text == text and earlier.source == current.source)
 }
 
 // The history that the files give this id.
@@ -41,6 +54,8 @@ pub spec fn loaded_history(
   }
 
   known = saved_history(saved, id)
+  text = existing_text(old_sources, existing, id) else return known
+  if reverted_to(known, text) is some(earlier) { return known + [earlier] }
   arrival = new_arrival(old_sources, existing, saved, id) else return known
   if new_sources.get(id) is some(wording)
       and is_current_for(known, wording)
@@ -95,7 +110,7 @@ pub fn load(
     if text.is_empty() and source != "" { continue }
     add_existing(
       edit histories.get_or_insert(id, []),
-      Translation { source, text },
+      Translation { source, text, is_from_existing: true },
       new_sources.get(id),
     )
   }
@@ -106,7 +121,9 @@ pub fn load(
 fn add_existing(edit history: List<Translation>, take existing: Translation, new_source: Str?) {
   // The saved file knows better which wording a text was for. Otherwise a translation that she
   // deferred in one release would pass for approved in the next, whose old source is that wording.
-  if history.any(known => known.text == existing.text) { return }
+  if history.any(known => known.text == existing.text) {
+    return take_back_change(edit history, existing.text)
+  }
 
   // A change to a translation of other wording doesn't displace what she approved for this one.
   if new_source is some(wording)
@@ -116,4 +133,13 @@ fn add_existing(edit history: List<Translation>, take existing: Translation, new
   } else {
     history.push(existing)
   }
+}
+
+// The existing file may take back a change of its own, but not one of hers. The translation that
+// returns is as it was saved, so if she had approved it, it's hers again.
+fn take_back_change(edit history: List<Translation>, text: Str) {
+  current = history.last() else return
+  if not current.is_from_existing or current.text == text { return }
+  earlier = history.last_where(known => known.text == text and known.source == current.source)
+  history.push(earlier else return)
 }

@@ -7,9 +7,18 @@ import ./syntax
 import ./words
 
 // A translation, and the source wording that it was made for, if that's known.
-pub data Translation { source: Text?, text: Text }
+pub data Translation {
+  source: Text?,
+  text: Text,
+  // It's false for one that she approved herself, and for any that an earlier version saved, since
+  // that may be hers too.
+  is_from_existing: Bool = false,
+}
 
-pub Translation is Json
+pub Translation is Json {
+  is_from_existing as "from_existing"
+  omits_defaults = true
+}
 
 // Why a text can't be approved.
 pub type Refusal =
@@ -102,11 +111,12 @@ pub spec fn Message.follows(self, earlier: Message) -> Bool {
     and every at in earlier.history.size..@history.size { @history[at].source == @source }
 }
 
-// Makes `text` the translation of the present wording.
+// Makes `text` her own translation of the present wording, even if it came from the existing file.
 pub fn Message.approve(edit self, text: Str) {
   claim fails == (refusal(@source, text) is not none)
   claim if fails { identical(self, old self) }
   claim if succeeds { @status is :approved and @history.last()?.text == text }
+  claim if succeeds { @history.last()?.is_from_existing == false }
 
   // It's still the message that she saw, and no earlier translation is lost.
   claim @follows(old self)

@@ -79,7 +79,9 @@ pub fn Review.new(
   }
 
   // A message starts out approved only if the saved file's current translation is for this very
-  // wording, or the wording hasn't changed and the existing file has a text that's new.
+  // wording, or the wording hasn't changed and the existing file has a text that's new. The
+  // existing file may also have gone back from a text of its own to one that was saved for this
+  // wording.
   claim every message in result.messages {
     if message.status is :approved {
       id = origin(old_sources, existing, saved, renames, message.id)
@@ -89,6 +91,9 @@ pub fn Review.new(
         or (old_sources.get(id) == message.source
           and existing.get(id) == text
           and known.all(translation => translation.text != text))
+        or (existing.get(id) == text
+          and is_taken_back(known, text)
+          and is_current_for(known, message.source))
     }
   }
 
@@ -114,7 +119,9 @@ pub fn Review.approve(edit self, position: Size, text: Str) {
   claim fails == (refusal((old @messages)[position].source, text) is not none)
   claim if fails { identical(self, old self) }
   claim if succeeds {
-    @messages[position].status is :approved and @messages[position].history.last()?.text == text
+    @messages[position].status is :approved
+      and @messages[position].history.last()?.text == text
+      and @messages[position].history.last()?.is_from_existing == false
   }
 
   claim @messages[position].follows((old @messages)[position])
@@ -255,9 +262,9 @@ pub proof fn across_sessions(
       and (every id, history in review.retired { next.has_all(id, history) })
   }
 
-  // An approval stands if the wording is the same, and she's asked again if it isn't. The one
-  // exception is a text that the message has never had, which the existing file gives for wording
-  // that hasn't changed.
+  // An approval stands if the wording is the same, and she's asked again if it isn't. One exception
+  // is a text that the message has never had, which the existing file gives for wording that hasn't
+  // changed. The other is a change that the existing file takes back.
   claim if review.to_saved() returns file
       and Review.new(old_sources, new_sources, existing, file, renames) returns next {
     every before in review.messages {
@@ -268,10 +275,39 @@ pub proof fn across_sessions(
             or (existing.get(after.id) is some(text)
               and old_sources.get(after.id) == after.source
               and before.history.all(known => known.text != text))
+            or (existing.get(after.id) is some(text)
+              and is_taken_back(before.history, text)
+              and after.history.last()?.source == before.source)
         }
       }
     }
   }
+
+  // A text that the review already has never displaces a translation that she approved herself. But
+  // if the existing file takes back a change of its own, the earlier text is the current one again.
+  claim if review.to_saved() returns file
+      and Review.new(old_sources, new_sources, existing, file, renames) returns next {
+    every before in review.messages {
+      every after in next.messages {
+        if after.id == before.id
+            and existing.get(after.id) is some(text)
+            and before.history.any(known => known.text == text) {
+          (is_taken_back(before.history, text) or after.history == before.history)
+            and if is_taken_back(before.history, text) and text != "" {
+              after.history.last()?.text == text
+                and after.history.last()?.source == before.history.last()?.source
+            }
+        }
+      }
+    }
+  }
+}
+
+// The current translation came from the existing file, and `text` was saved for the same wording.
+spec fn is_taken_back(history: [Translation], text: Str) -> Bool {
+  history.last() is some(current)
+    and current.is_from_existing
+    and history.any(known => known.text == text and known.source == current.source)
 }
 
 spec fn Review.has_all(self, id: Str, translations: [Translation]) -> Bool {

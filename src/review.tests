@@ -9,7 +9,12 @@ test "the messages whose wording changed are found" {
 }
 
 test "the translation of a message that was removed is kept" {
-  gone = Translation { source: "Delete this file?", text: "Supprimer ce fichier ?" }
+  gone = Translation {
+    source: "Delete this file?",
+    text: "Supprimer ce fichier ?",
+    is_from_existing: true,
+  }
+
   expect french_review().retired.keys() == ["gone"] and french_review().retired["gone"] == [gone]
 }
 
@@ -54,7 +59,8 @@ test "of two messages with one wording, a translation follows only if just one w
 
 test "a renamed message keeps its own existing translation, and may have none to take over" {
   own = review_of(`{"a":"Save"}`, `{"b":"Save"}`, `{"a":"Enregistrer","b":"Sauver"}`)
-  expect own.messages[0].history == [Translation { source: none, text: "Sauver" }]
+  expect own.messages[0].history
+    == [Translation { source: none, text: "Sauver", is_from_existing: true }]
   expect statuses(own) == [:stale] and own.approved_catalog().is_empty()
   expect statuses(review_of(`{"a":"Save"}`, `{"b":"Save"}`, `{}`)) == [:untranslated]
 }
@@ -88,8 +94,9 @@ test "decisions are undone in reverse, and one that changed nothing isn't counte
   var review = french_review()
   review.defer(1)
   review.approve(3, "Choisissez une couleur")
+  review.approve(0, "Enregistrer")  // This makes the existing file's text her own.
   review.approve(0, "Enregistrer")
   expect review.approve(2, "Bonjour") fails :mismatch(_)
-  expect [review.undo(), review.undo(), review.undo()] == [3, 1, none]
+  expect [review.undo(), review.undo(), review.undo(), review.undo()] == [0, 3, 1, none]
   expect review.messages == french_review().messages
 }

@@ -17,12 +17,12 @@ test "the file has each translation with its wording, and the count of words wai
         "a": {
           "status": "approved",
           "translations": [
-            {"source": "Open", "text": "Ouvrir"},
+            {"source": "Open", "text": "Ouvrir", "from_existing": true},
             {"source": "Open it", "text": "L'ouvrir"}
           ]
         },
         "b": {"status": "waiting", "translations": []},
-        "c": {"status": "removed", "translations": [{"text": "?"}]}
+        "c": {"status": "removed", "translations": [{"text": "?", "from_existing": true}]}
       }
     }
     `)
@@ -154,7 +154,8 @@ test "a translation that was stale is still stale after a rename, and its deferr
 test "a renamed message keeps a saved translation of its own, even a stale one" {
   earlier = review_of(`{"b": "One"}`, `{}`, `{"b": "Un"}`)
   next = resumed(earlier, under_a, under_b, `{"a": "Deux"}`)
-  expect next.messages[0].history == [Translation { source: "One", text: "Un" }]
+  expect next.messages[0].history
+    == [Translation { source: "One", text: "Un", is_from_existing: true }]
 }
 
 test "an empty text, or a saved entry with no translations, doesn't stop a takeover" {
