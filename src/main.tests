@@ -737,3 +737,14 @@ test "an export is refused just if its links end at a review, or where those of 
     }
   })
 }
+
+test "she can quit a terminal that's too small, and k has written nothing" with scenarios {
+  with_files(source_save, `{"a":"Delete"}`, `{"a":"Enregistrer"}`, () => {
+    process = start("a (stale)")
+    process.resize(80, 6)
+    press(process, "", "too small")
+    process.type_text("k")
+    quit(process)
+    expect read_file("out.json") is none
+  })
+}

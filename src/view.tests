@@ -8,6 +8,7 @@ import ./saved
 const down = "\x1b[B"
 const escape = "\x1b"
 const clear_line = "\x15"
+const page_up = "\x1b[5~"
 const page_down = "\x1b[6~"
 
 type Desk { app: App, session: ui.Session }
@@ -77,6 +78,51 @@ test "a message that's taller than the screen scrolls, and the next starts at it
   expect not desk.press("").contains("end") and desk.press("").contains("Page Down scroll")
   expect desk.press(page_down.repeat(4)).contains("end")
   expect desk.press(down).contains("top")
+}
+
+// Presses the key until the screen stops changing, and returns all that it showed on the way.
+fn Desk.page_through(edit self, key: Str) -> Text {
+  var screens: List<Text> = [@press("")]
+  loop {
+    screen = @press(key)
+    if screens.last() == screen { return screens.join("\n") }
+    screens.push(screen)
+  }
+}
+
+test "paging skips no line in a short terminal, down or up" {
+  (rows, keys) = each((7, ""), (9, ""), (12, "e"), (16, "e1\n2\n3\n4\n5"))
+  lines = List.filled_by(10, at => "Line {at + 1}")
+  var desk = Desk(Review.new(Catalog(), catalog_with(lines.join("\n")), Catalog()))
+  desk.session.resize((80, rows))
+  _ = desk.press(keys)
+  for key in [page_down, page_up] {
+    shown = desk.page_through(key)
+    expect lines.filter(line => not shown.contains("{line} ")) == []
+  }
+}
+
+fn reworded_desk() -> Desk {
+  Desk(review_of(`{"a":"Save"}`, `{"a":"Delete"}`, `{"a":"Enregistrer"}`))
+}
+
+test "k approves with seven rows, but not with six" {
+  var desk = reworded_desk()
+  desk.session.resize((80, 6))
+  expect desk.press("k").contains("too small") and desk.approved("a") is none
+  desk.session.resize((80, 7))
+  expect desk.press("").contains("Now   Delete")
+  expect desk.press("k").contains("Approved a.") and desk.approved("a") == "Enregistrer"
+}
+
+test "a draft waits while the terminal is too small" {
+  var desk = reworded_desk()
+  _ = desk.press("e{clear_line}Supp")
+  desk.session.resize((80, 6))
+  expect desk.press("\rxyz{escape}").contains("too small") and desk.approved("a") is none
+  desk.session.resize((80, 24))
+  expect desk.press("rimer").contains("Supprimer")
+  expect desk.press("\r").contains("Approved a.") and desk.approved("a") == "Supprimer"
 }
 
 test "an id that doesn't fit loses its beginning, and the title keeps the status" {
