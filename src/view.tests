@@ -115,6 +115,13 @@ test "k approves with seven rows, but not with six" {
   expect desk.press("k").contains("Approved a.") and desk.approved("a") == "Enregistrer"
 }
 
+test "u takes nothing back while the terminal is too small" {
+  var desk = reworded_desk()
+  _ = desk.press("k")
+  desk.session.resize((80, 6))
+  expect desk.press("u").contains("too small") and desk.approved("a") == "Enregistrer"
+}
+
 test "a draft waits while the terminal is too small" {
   var desk = reworded_desk()
   _ = desk.press("e{clear_line}Supp")
@@ -373,6 +380,51 @@ test "no keys approve a message but the one on the screen, or with other placeho
         or key == "u"
         or (message.id == shown and key is "k" | "\r")
     }
+  }
+}
+
+// What else wants room on the screen. A draft that lacks the placeholder has that said below it.
+table Clutter | draft: Str?                | has_problems: Bool {
+  bare        | none                       | false
+  problems    | none                       | true
+  short_draft | `{name}`                   | false
+  tall_draft  | "1\n2\n3\n4\n5\n6 \{name}" | false
+  wrong_draft | "1\n2\n3\n4\n5 \{a_long_name} \{another_long_name} \{and_one_more_long_name}" | true
+}
+
+test "at any size, she can either page through all of a wording, or decide nothing" {
+  (clutter, columns) = (each(Clutter.all), each(1, 12, 17, 18, 19, 20, 33, 80))
+
+  // Each letter is wide, and is nowhere else on the screen.
+  letters = "あいうえおかきくけこさしすせそ".char_list()
+  wording = "あ\nい\nう\nえおかきくけ こ\nさ\nし\nす\nせ \{name}\nそ"
+  for rows in 1..=18 {
+    var desk = Desk(Review.new(catalog_with("Hi"), catalog_with(wording), catalog_with(`{name}`)))
+    desk.app.draft = clutter.draft
+    if clutter.has_problems {
+      desk.app.save_problem = "Not saved: {"a long reason ".repeat(20)}"
+      desk.app.notice = :problem("a long notice ".repeat(20))
+    }
+
+    desk.session.resize((columns, rows))
+    if rows < 7 or columns < 18 {
+      for key in ["k", "1", "e", "\r", "d", escape] {
+        _ = desk.press(key)
+        expect desk.app.review.revision == 0 and desk.app.draft == clutter.draft
+      }
+
+      continue
+    }
+
+    for key in [page_down, page_up] {
+      shown = desk.page_through(key)
+      expect (rows, letters.filter(letter => not shown.contains("{letter}"))) == (rows, [])
+    }
+
+    // That room isn't taken from what she's typing, or from the news that her work isn't saved.
+    screen = desk.press(if clutter.draft is none { "" } else { "é" })
+    expect (rows, screen.contains("é")) == (rows, clutter.draft is not none)
+    expect (rows, screen.contains("Not saved")) == (rows, clutter.has_problems)
   }
 }
 
