@@ -4,6 +4,8 @@
 - **I correct EXISTING's `A` to `B`, a new `C` in EXISTING replaces that, and then EXISTING goes back
   to `A`. Which is current?** `A`, since `C` came from EXISTING and I haven't approved one since. My
   `B` is kept, but it was `C` that displaced it, and it returns only if EXISTING gives it.
+- **Can a terminal be too narrow, as well as too short?** Yes, with fewer than 18 columns. Below that
+  a wide letter of the wording doesn't fit, and rule 14 would be broken.
 
 ## Rules that must always hold
 1. An approved translation has exactly its source's named placeholders, in a form that the
@@ -23,6 +25,7 @@
 12. The program never says that my work is saved when the file doesn't have it, and no export
     replaces a review.
 13. No text in EXISTING that the review already has displaces a translation that I approved myself.
+14. I can reach every line of a wording that I can approve.
 
 ## Other rules
 - A catalog is an object at its top. One that repeats a key in an object is refused, even if the ids
@@ -76,6 +79,11 @@
   old id's translation, which is still offered, as any removed message's is.
 - An id that doesn't fit in the queue, the title or a suggestion's heading loses its beginning.
   Elsewhere it wraps.
+- Page Up and Page Down move five rows, or as many as are shown if that's fewer. The wording always
+  has a row. To leave it one, the editor and the notices are cut, and the header is hidden while I
+  edit in fewer than 10 rows.
+- In a terminal that's too small, only `s`, `q` and Ctrl-C do anything, and decisions are still saved.
+  With a draft open, only Ctrl-C does, so that a `q` that I was typing doesn't lose it.
 - The queue lists what's waiting, then what's deferred, then what's approved, which can still be
   edited. Each group is in the new source's order, and rows don't move during a session.
 - A deferral lasts until the message is approved or removed. Undo reaches back to the start of the

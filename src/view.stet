@@ -13,8 +13,20 @@ const muted = Style { dim: true }
 const warning = Style { color: :yellow }
 const max_editor_rows = 5
 const label_width = 6
-const scroll_rows = 5
+const max_scroll_rows = 5
 const title_margin = 4  // the columns of a panel's top border that its title can't use
+
+// She decides nothing in a smaller terminal. A narrower one has no room for a wide letter of the
+// wording.
+const min_rows = 7
+const min_columns = 18
+
+// The least that each part of the screen needs.
+const header_rows = 1
+const details_rows = 3  // a line of the wording, and its borders
+const editor_rows = 4   // a line of the draft, one that checks it, and their borders
+const footer_rows = 2
+const rows_for_all = header_rows + details_rows + editor_rows + footer_rows
 
 data Badge { mark: Str, title: Str, color: tui.Color }
 
@@ -28,7 +40,29 @@ table badge_for(status: Status, is_deferred: Bool) -> Badge {
 
 // This runs several times for each key, so it changes the state only inside a handler.
 pub fn show(edit app: App) {
-  header(app)
+  ui.with_size((columns, rows) => {
+    if rows < min_rows or columns < min_columns { too_small(app) } else { layout(edit app, rows) }
+  })
+}
+
+// This has no keys, so her draft and her decisions stay as they are.
+fn too_small(app: App) {
+  ui.text("The terminal is too small.", style: warning)
+  if app.save_problem is some(problem) { notice_line(:problem(problem)) }
+  ui.text("It needs {min_rows} rows and {min_columns} columns.", style: muted)
+  if app.draft is none {
+    ui.key_help()
+  } else {
+    ui.text("Your draft is waiting. Ctrl-C quits without it.", style: muted)
+  }
+}
+
+// The wording always has a row, whatever else has to be cut.
+fn layout(edit app: App, rows: Size) {
+  require rows >= min_rows
+
+  has_header = app.draft is none or rows >= rows_for_all
+  if has_header { header(app) }
   if app.row_count() == 0 {
     ui.text("The new source has no messages.")
     ui.spacer()
@@ -38,9 +72,17 @@ pub fn show(edit app: App) {
       ui.with_size((columns, _) => details(app, columns))
     })
 
-    if app.draft is none { decision_keys(edit app) } else { editor(edit app) }
+    if app.draft is none { decision_keys(edit app) }
   }
 
+  rows_left = rows - details_rows - if has_header { header_rows } else { 0 }
+  ui.column(height: :at_most(rows_left), () => {
+    if app.draft is not none { editor(edit app, max_rows: rows_left - footer_rows) }
+    footer(app)
+  })
+}
+
+fn footer(app: App) {
   if app.save_problem is some(problem) { notice_line(:problem(problem)) }
   if app.notice is some(notice) {
     notice_line(notice)
@@ -64,11 +106,14 @@ fn decision_keys(edit app: App) {
   if ui.is_pressed(:char('u'), help: "undo") { app.undo() }
 }
 
-fn editor(edit app: App) {
-  ui.panel("Edit (Enter approves, Ctrl-J starts a line)", padding: (1, 0), () => {
+// It takes at most `max_rows`, but always shows a line of the draft.
+fn editor(edit app: App, max_rows: Size) {
+  draft_rows = (max_rows - editor_rows + 1).clamp(1, max_editor_rows)
+  height: ui.Length = :at_most(max(max_rows, editor_rows - 1))
+  ui.panel("Edit (Enter approves, Ctrl-J starts a line)", height: height, padding: (1, 0), () => {
     source = app.current().source
     edit draft = app.draft else return
-    is_submitted = ui.text_input("draft", edit draft, max_rows: max_editor_rows)
+    is_submitted = ui.text_input("draft", edit draft, max_rows: draft_rows)
     ui.autofocus("draft")
     if refusal(source, draft) is some(reason) {
       ui.text(explain(reason), style: warning)
@@ -137,23 +182,30 @@ fn details(app: App, columns: Size) {
 
   // Each message has its own component, so that it starts at its top.
   ui.panel(title, width: :fill, padding: (1, 0), () => ui.component(message.id, () => {
-    ui.scroll("details", takes_focus: false, () => {
+    pager("details", () => {
       wordings(message, app.hints.get(message.id) else Hint {})
       ui.separator()
       if app.suggestions.is_empty() { ui.text("No earlier translation is close.", style: muted) }
       for rank, found in app.suggestions { suggestion(rank, found, message.source) }
     })
+  }))
+}
 
+// Page Up and Page Down scroll it, by no more rows than it shows.
+fn pager(name: Str, children: fn()) {
+  ui.with_size((_, rows) => {
+    ui.scroll(name, takes_focus: false, children: children)
+    step = min(rows, max_scroll_rows)
     ui.intercept_keys(event => {
       match event {
-        :key(:page_up, :plain) => ui.scroll_by("details", -scroll_rows)
-        :key(:page_down, :plain) => ui.scroll_by("details", scroll_rows)
+        :key(:page_up, :plain) => ui.scroll_by(name, -step)
+        :key(:page_down, :plain) => ui.scroll_by(name, step)
         else => return false
       }
 
       true
     })
-  }))
+  })
 }
 
 // Shows the new wording, how it differs from the one that she translated, and her translation.
