@@ -54,6 +54,27 @@ test "a changed unit or currency stops a carry, even if it doesn't touch the num
   expect carry("Pay $ 5 now", "Pay € 6 now", "Payez 5 $") == :unclear
 }
 
+test "a number is carried when one wording ends at its unit, and the other goes on" {
+  (was, now) = each(("", " please"), (" please", ""))
+  expect carried(
+    "Reply within 5 **days**{was}",
+    "Reply within 7 **days**{now}",
+    "Répondez sous 5 **jours**",
+  ) == "Répondez sous 7 **jours**"
+  expect carried(`You have 5 {unit}`, `You have 7 {unit} left`, `Vous avez 5 {unit}`)
+    == `Vous avez 7 {unit}`
+}
+
+test "but not if the unit has changed, or only one wording has one" {
+  expect carry(
+    "Please reply within 5 **days**",
+    "Please reply within 7 **weeks** now",
+    "Répondez sous 5 **jours**",
+  ) == :unclear
+  expect carry("The limit is <b>5</b>", "The limit is <b>7</b> GB", "La limite est <b>5</b>")
+    == :unclear
+}
+
 table Wrapper | opening: Str      | closing: Str {
   tag         | "<b>"             | "</b>"
   link        | `<a class="big">` | "</a>"
