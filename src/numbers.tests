@@ -88,14 +88,49 @@ table Wrapper | opening: Str      | closing: Str {
 test "however a number is wrapped, it's carried just if its currency and unit stay" (
   wrappers: List<Wrapper>,
 ) {
-  var slot = "#"
-  for wrapper in wrappers { slot = "{wrapper.opening}{slot}{wrapper.closing}" }
-  (was, now) = (slot.replace("#", "5"), slot.replace("#", "6"))
+  (was, now) = (wrapped("5", wrappers), wrapped("6", wrappers))
   (sign, other_sign) = each(("$", "€"), ("USD ", "EUR "), ("−", ""))
   before = "Pay {sign}{was} monthly from now"
   expect carried(before, "Only {sign}{now} monthly", "Payez {was}") == "Payez {now}"
   expect carry(before, "Pay {sign}{now} yearly from now", "Payez {was}") == :unclear
   expect carry(before, "Pay {other_sign}{now} monthly from now", "Payez {was}") == :unclear
+}
+
+fn wrapped(text: Str, wrappers: [Wrapper]) -> Text {
+  var result: Text = text
+  for wrapper in wrappers { result = "{wrapper.opening}{result}{wrapper.closing}" }
+  result
+}
+
+test "however a number and its unit are wrapped, what comes after them makes no difference" (
+  around_number: List<Wrapper>,
+  around_unit: List<Wrapper>,
+) {
+  (unit, other_unit) =
+    each(("days", "weeks"), ("days.", "weeks."), (`{unit}`, `{other}`), (`{{unit}}`, "days"))
+  (was, now) = (wrapped("5", around_number), wrapped("7", around_number))
+  (kept, changed) = (wrapped(unit, around_unit), wrapped(other_unit, around_unit))
+  endings = ["", ".", " please", ", **please**", "\n(or <b>never</b>)"]
+  for old_ending in endings {
+    before = "Within {was} {kept}{old_ending}"
+    for ending in endings {
+      expect carried(before, "Within {now} {kept}{ending}", "Sous {was}") == "Sous {now}"
+      expect carry(before, "Within {now} {changed}{ending}", "Sous {was}") == :unclear
+    }
+  }
+}
+
+test "nor does it matter if what wraps them both closes after the unit in just one wording" {
+  wrappers = [each(Wrapper.all), each(Wrapper.all)].filter(wrapper => wrapper is not :or_more)
+  unit = each("days", `{unit}`)
+  (short, long) = (wrapped("5 {unit}", wrappers), wrapped("7 {unit} left", wrappers))
+  expect carried(short, long, "Sous 5") == "Sous 7" and carried(long, short, "Sous 7") == "Sous 5"
+  expect carry(short, wrapped("7 weeks left", wrappers), "Sous 5") == :unclear
+}
+
+test "a mark that's the unit, or part of it, still stops a carry" {
+  (was, now) = each(("’", "”"), ("'", "\""), ("+", ""), (" A+", " A"), (" <kg/>", " <lb/>"))
+  expect carry("Up to 5{was}", "Up to 7{now}", "Jusqu'à 5") == :unclear
 }
 
 test "digits that only look like the changed number are left alone" {
