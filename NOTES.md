@@ -102,6 +102,8 @@
   amount isn't carried into a code such as `MP3` or `%2$s`. The translation's separators are kept, and
   a new one is never guessed. Nothing is carried if a plural's label such as `=5` has changed, if a
   date's equal day and month come apart, or if it would change the translation's placeholders.
+- The word or placeholder after the last number is the same whether or not the wording ends there,
+  and whatever closes after it. So `**5 days**` is carried to `**7 days left**`.
 - If two or more capitals (A to Z) directly follow the digits that would change, as in `2FA`, nothing
   is carried unless just those capitals follow that number in the earlier wording, with or without
   a space.

@@ -130,7 +130,7 @@ fn setting(text: Str, numbers: [Number]) -> List<Text> {
   }
 
   rest = text[numbers[numbers.size - 1].end..]
-  parts + [units.first_word(rest), units.leading_unit(rest)]
+  parts + [units.leading_as_written(rest), units.leading_unit(rest)]
 }
 
 fn role(text: Str, number: Number) -> Role {

@@ -13,9 +13,28 @@ pub fn trailing_currency(text: Str) -> Text {
 }
 
 // Returns the word that `text` starts with, or "" if the sentence ends first.
-pub fn leading_unit(text: Str) -> Text { first_word(unwrapped(without_tags(text))) }
+pub fn leading_unit(text: Str) -> Text {
+  plain = without_tags(text)
+  unicode.trim_where(first_word(unwrapped(plain)), char => is_wrapping(char) or ends_sentence(char))
+}
 
-pub fn first_word(text: Str) -> Str {
+// Returns what `text` starts with, up to a space, with its marks and tags. Those that only close
+// after it are left out, since they'd come later if the sentence went on.
+pub fn leading_as_written(text: Str) -> Str {
+  word = first_word(text)
+  var rest = word
+  loop {
+    (kept, _) = unicode.split_suffix_where(rest, char => is_closing(char) or ends_sentence(char))
+    if kept.ends_with(">") and kept.cut_last('<') is (before, some(tag)) and tag.starts_with("/") {
+      rest = before
+    } else {
+      // A mark that stands alone may be the unit, as in 5’.
+      return if kept.is_empty() { word } else { kept }
+    }
+  }
+}
+
+fn first_word(text: Str) -> Str {
   (unicode.words(text).first() else "").trim_chars(sentence_marks)
 }
 
@@ -34,10 +53,17 @@ fn unwrapped(text: Str) -> Str { unicode.trim_where(text, is_wrapping) }
 
 fn is_wrapping(char: Char) -> Bool {
   char.is_space()
-    or char is '*' | '_' | '~' | '`' | '+' | '"' | '\''
-    or unicode.category(char) is :open_punctuation | :close_punctuation | :initial_punctuation
-      | :final_punctuation
+    or char == '+'
+    or is_closing(char)
+    or unicode.category(char) is :open_punctuation | :initial_punctuation
 }
+
+fn is_closing(char: Char) -> Bool {
+  char is '*' | '_' | '~' | '`' | '"' | '\''
+    or unicode.category(char) is :close_punctuation | :final_punctuation
+}
+
+fn ends_sentence(char: Char) -> Bool { u8.of(Int(char)) is some(byte) and sentence_marks.has(byte) }
 
 fn without_tags(text: Str) -> Text {
   var plain = "", rest = text
