@@ -26,13 +26,30 @@ saved, within a second of each decision. Run the same command to carry on.
 
 The queue marks a message as stale (`~`), untranslated (`+`), faulty (`!`, since its translation is
 blank or fails a check below), deferred (`»`) or approved (`✓`). An id that doesn't fit loses its
-beginning, as in `…digest.title`.
+beginning, as in `…digest.title`. With fewer than 7 rows or 18 columns, the screen says that the
+terminal is too small, and you can't decide anything. You can still quit, and a draft waits for you.
+
+Once a session has saved, leaving it looks at the file again. If it was removed, it's written again.
+If it was replaced, as by a checkout, it's left alone: `q` stays and says "Not saved", and Ctrl-C
+leaves and prints your approvals.
 
 The saved file has `words_waiting`, and each message's status and translations, with the wording
 that each was made for. Use the same file for the next release, and all of those are offered again.
 To write just the approved translations, in the form that the application loads, add `--export`:
 
     tmp/main example/en-1.json example/en-2.json example/fr-1.json tmp/fr.review.json --export tmp/fr-2.json
+
+An export is refused if it would take the place of one of the four files, or of any other saved
+review, even through a link. Any other file is replaced.
+
+## When the existing file changes
+A text that's new in the existing file becomes the message's current translation, unless that would
+replace one for the new wording with one for other wording. If the file then goes back to an earlier
+text for the same wording, as when a commit is reverted, that text is current again. The withdrawn
+one is kept, and the saved review marks such texts with `from_existing`.
+
+A translation that you approved yourself, even just with `k`, stands against any text that the review
+already has for that message.
 
 ## Renamed messages
 In the example, `file.delete` has become `trash.confirm` with the same wording, so it's approved
@@ -142,28 +159,68 @@ earlier and that fails them is faulty: it waits and isn't exported, and `e` open
 Each of the last three is waived if the source has a choice, and has that kind of fault itself.
 
 ## Limits
+**An outdated or wrong translation can be exported as approved.**
 - **OLD has to be the source that your existing file was translated from,** or stale translations can
   pass for approved. Merely opening a release doesn't save it, so press `s` if you decide nothing.
-- The order and repeats of placeholders aren't checked, and nor is the `$` of `${name}`. `%s` and
-  `%(name) d` are just text, so nothing stops you from dropping them.
+- Nothing checks that the review and the existing file are in the same language. Give the wrong one,
+  and the export mixes the two.
+- A new text in the existing file replaces even your own translation, with no warning, and even if a
+  tool has just filled in the source's wording. Emptying a text there doesn't withdraw it.
+- **A review that an earlier version saved doesn't say where its texts came from,** so they all count
+  as yours. If a bad text is current in it, reverting the existing file doesn't withdraw that, and you
+  have to correct it with `e`. Later changes can be taken back.
+- Once a renamed message has been saved, a fix or a revert under its old id in the existing file no
+  longer reaches it. One that moves back to an earlier id gets the translation that it had there,
+  without your later corrections.
+
+**A broken translation can be approved.**
+- Other styles of placeholder are just text, so nothing stops you from dropping them: `%s`, `%1$s`,
+  `%(name) d`, `:name`, `%name%`, `$USER$`, `{{ name | upper }}`, `{{first name}}`, `$t(app)` and tags
+  such as `<0>`.
+- The order and repeats of placeholders aren't checked, and nor is the `$` of `${name}`, or a stray
+  brace or percent sign, as in `{name}}`.
+- A format can be translated or lost, as in `{n, nombre}` for `{n, number}`.
+- A select's labels can be translated, and text outside its arms passes. A plural can become a select,
+  repeat a label, or lose its `#`, its `offset:` or a placeholder from just one arm.
+- With no choice in the message, `d'{owner}` passes, though ICU would take it for a quote.
 - One fault in the source waives that check for the whole translation. A brace that the source
   quotes, as in `'}'`, is still read as a brace, which can waive the checks of its arms too.
-- A changed number counts against a match, so "5-7 days" isn't offered for "3-4 days".
+
+**A message can be left out of the export, with no warning and no words waiting.**
+- Only i18next's suffixes make a family, and not `_plural` or `_0`. Nor does `X_other` alone, as in a
+  Japanese source, so your other forms of it are left out. So is an `X_zero` that's in neither the
+  source nor your forms, and ordinals get no forms beyond the source's.
+- Ordinary keys can look like a family. Of `step_one`, `step_two` and `step_other`, `step_two` is left
+  out unless your forms have `two`.
+- Nothing checks that the forms you give are your language's, and once they're known, there's no
+  warning of one that's left out.
+- A group whose key begins with `@`, such as `@mentions`, is taken for a note.
+
+**Work can be lost.**
+- There's no redo. `d` on a deferred message, or `k` on one that you've already approved, isn't a
+  decision, so `u` then takes back the decision before it.
+- An export doesn't save the review. If you only export, and use that file as the next existing one,
+  it lacks what was held back.
+- Ctrl-Z stops the program before it saves, so an export in the meantime may lack your last second's
+  decisions. A panic may lose the decisions since the last save.
+- A review that's no longer JSON, as with a merge's conflict markers, isn't known for one, so an export
+  to it replaces it. So does an export to a review that's first saved at that very moment.
+
+**Other limits.**
 - A carried number is a draft that doesn't know what words mean. "March 5" to "April 6" gives
-  "6 mars", and "12:00 PM" to "1:00 PM" gives "1:00" even on a 24-hour clock. Read it first.
+  "6 mars", and "12:00 PM" to "1:00 PM" gives "1:00" even on a 24-hour clock. An amount that you
+  converted stays as it was. If you spelled the number out, other digits can be changed in its place,
+  as in "3D" or a link. Read it first.
+- A changed number counts against a match, so "5-7 days" isn't offered for "3-4 days".
 - The letters and digits of `%s`, `<b>` and `&nbsp;` count as words, and Thai is counted by its spaces.
 - A catalog has to be an object at its top, under 1 GiB, and at most 100 levels deep outside its
   notes.
 - An item that's inserted in a list changes the ids of those after it, so they have to be reviewed.
   Their translations are offered as exact matches.
-- Only i18next's suffixes make a family, and not `_plural` or `_0`. Ordinals get no forms beyond the
-  source's. Nothing checks that the forms you give are your language's, and once they're known,
-  there's no warning of one that's left out.
 - A form has to have its own wording's placeholders, so if `X_one` is "One file", its translation
   can't use `{{count}}`, even in a language whose `one` covers 21.
 - A form such as `X_few` that an earlier version saved has no known wording, so it's stale until you
-  keep it. An earlier version can't open a review that remembers your forms.
-- A panic may lose the decisions since the last save.
+  keep it. An earlier version can't open a review that remembers your forms, or has `from_existing`.
 
 ## What's proved
 Each rule below is proved for any input, apart from what it calls only tested. That the program never
@@ -190,8 +247,14 @@ wording, new wording and place in the file. The proofs take those as given.
 - A saved translation keeps the wording that it was saved with. A text in the existing file counts as
   made for the old wording, unless the saved review already has that text for that message.
 - In the next session, an approval stands if the wording is the same, and lapses if it isn't. There
-  are two exceptions. A new text in the existing file takes over if OLD and NEW have the same wording.
-  And a review from an earlier version of this program has to pass today's checks.
+  are three exceptions. A new text in the existing file takes over if OLD and NEW have the same
+  wording. The existing file can take back a change of its own. And a review from an earlier version
+  of this program has to pass today's checks.
+- What you approve is recorded as yours, and no text that the saved review already has for that
+  message displaces it.
+- If the current translation came from the existing file, and that goes back to a text that was saved
+  for the same wording, that text is current again. An empty text there usually means "not
+  translated", and is an exception.
 - Apart from an undo, only the selected message ever changes. That it's the one on the screen is only
   tested.
 
@@ -205,8 +268,8 @@ wording, new wording and place in the file. The proofs take those as given.
 **Suggestions.**
 - An exact match is never below an approximate one.
 - Every translation of the same wording is offered, even a removed message's. The exceptions are one
-  that's blank, one that you corrected in that message, the selected message's current one, and any
-  beyond five exact matches.
+  that's blank, one that was corrected or withdrawn in that message, the selected message's current
+  one, and any beyond five exact matches.
 - Each suggestion is one of your translations, perhaps with numbers carried, and has the wording that
   it was made for. The list is brought up to date after every move and decision.
 - Only tested: which approximate matches are offered, and their order.
@@ -244,14 +307,18 @@ approved, deferred or not. Splitting a text into words is only tested.
 
 **Files.**
 - Only a save or an export writes a file.
-- Every export first checks that its target is none of the other four files. That check misses a
-  symbolic link to a review that hasn't been saved yet (see REVIEWS.md).
+- Every export first checks that its target is none of the other four files, and isn't a saved review.
+  That those checks know a review, and follow links to a file that's missing, is only tested.
+- The "Saved" of `s`, and the one on leaving, each follow a save of their own. That has either written
+  the file, or read it and found the last save still there. It's only tested that every way of leaving
+  does so, that `q` stays if it fails, and that your approvals are then printed.
 - Every save first checks that it replaces only this session's review. That check is only tested.
 
 ## What's only tested
-Besides what's named above: the highlighting, the screen and its keys, the command line, and reading
-each catalog from the right file, with its shape, ids and notes. A model follows three messages
-through many releases, while they move and all three files change. Others follow a nested catalog
-while its shape and the plural forms change, and while its keys move. The tests also include a
-failing disk, a power cut, two sessions on one file, a release of 50,000 messages and a nested export
-of 140,000, before and after they all move.
+Besides what's named above: the highlighting, the screen and its keys, that paging reaches every line
+at any size, the command line, and reading each catalog from the right file, with its shape, ids and
+notes. A model follows three messages through many releases, while they move, all three files change
+and the existing one changes back. Others follow a nested catalog while its shape and the plural forms
+change, and while its keys move. The tests also include a failing disk, a power cut, two sessions on
+one file, a review that's replaced or removed during a session, a release of 50,000 messages and a
+nested export of 140,000, before and after they all move.

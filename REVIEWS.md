@@ -1,4 +1,6 @@
 # Reviews
+The four bugs below, and gap 22, have since been fixed. The other gaps stand, and README.md gives them
+as limits.
 
 ## 2027-01-07, at 5c9af3d
 I read the code and its claims, and ran the built program in a terminal and with `--export`. I found
