@@ -32,7 +32,7 @@ pub spec fn new_arrival(
 
 // If the current translation came from the existing file, which has now gone back to `text`, this
 // is the earlier translation of the same wording that has that text.
-pub spec fn reverted_to(known: [Translation], text: Str) -> Translation? {
+spec fn reverted_to(known: [Translation], text: Str) -> Translation? {
   current = try known.last()
   if not current.is_from_existing or current.text == text { return none }
   known.last_where(earlier => earlier.text == text and earlier.source == current.source)
