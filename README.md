@@ -166,6 +166,8 @@ Each of the last three is waived if the source has a choice, and has that kind o
   and the export mixes the two.
 - A new text in the existing file replaces even your own translation, with no warning, and even if a
   tool has just filled in the source's wording. Emptying a text there doesn't withdraw it.
+- A text that you had corrected can come back, if the existing file replaces your correction and is
+  then reverted.
 - **A review that an earlier version saved doesn't say where its texts came from,** so they all count
   as yours. If a bad text is current in it, reverting the existing file doesn't withdraw that, and you
   have to correct it with `e`. Later changes can be taken back.
