@@ -1,46 +1,14 @@
 // These tests run the real main on a simulated machine.
 import file_details
-import extra/tui
 import server/scenarios {
   CommandResult, HostProcess, becomes_true, main_host, power_loss, read_file, remove_file,
   run_command, set_disk_fault, start_command, wait, write_file,
 }
 import unix
 import ./samples
-
-const arguments = "old.json new.json fr.json out.json"
-
-// Runs a scene on a machine that has the sample's files.
-fn with_sample_files(scene: fn()) {
-  scenarios.run(main, autostart: false, () => {
-    write_file("old.json", samples.old_json)
-    write_file("new.json", samples.new_json)
-    write_file("fr.json", samples.french_json)
-    scene()
-  })
-}
-
-fn screen(process: HostProcess) -> Text {
-  var pane = tui.Pane.new(80, 24, 0)
-  _ = pane.push(process.terminal_output().bytes)
-  pane.frame(0).text()
-}
-
-// Types the keys, and waits for the screen to show the text.
-fn press(process: HostProcess, keys: Str, expected: Str) {
-  process.type_text(keys)
-  expect becomes_true(5s, () => screen(process).contains(expected))
-}
-
-fn start(expected: Str, options: Str = "") -> HostProcess {
-  process = start_command("{arguments} {options}", has_terminal: true)
-  press(process, "", expected)
-  process
-}
-
-fn quit(process: HostProcess) {
-  process.type_text("q")
-  expect process.wait_for_exit(5s) == 0
+import ./scenes {
+  arguments, expect_export, expect_refused, expect_shown, press, quit, screen, start, with_files,
+  with_sample_files,
 }
 
 fn saved_count() -> Int? { saved.decode(try read_file("out.json")).words_waiting }
@@ -203,24 +171,19 @@ test "it says so if there's no terminal" with scenarios {
   })
 }
 
-fn exported() -> catalog.Catalog {
-  samples.texts_of(read_file("fr.new.json") else panic("it wasn't exported"))
-}
-
 test "an export has only what's approved for the wording that the new source has now"
     with scenarios {
   with_sample_files(() => {
     process = start("14 words waiting")
     press(process, "1\rdk", "5 words waiting")
     quit(process)
-    expect run_command("{arguments} --export fr.new.json")
+    approved = `{"save":"Enregistrer","trial":"Votre essai se termine dans 30 jours.",`
+      + `"colour":"Choisissez une couleur"}`
+    expect expect_export(approved)
       == CommandResult { stdout: "Exported 3 translations. 5 words waiting in 2 messages.\n" }
-    expect exported().keys() == ["save", "trial", "colour"]
-    expect exported()["trial"] == "Votre essai se termine dans 30 jours."
 
     write_file("new.json", samples.new_json.replace("30 days", "31 days"))
-    expect run_command("{arguments} --export fr.new.json").exit_code == 0
-    expect exported().keys() == ["save", "colour"]
+    _ = expect_export(`{"save":"Enregistrer","colour":"Choisissez une couleur"}`)
   })
 }
 
@@ -228,9 +191,8 @@ test "an approval that fails a newer check waits and isn't exported, but its tex
     with scenarios {
   source = `{n, plural, one {# file} other {# files}}`
   text = `{n, plural, un {# fichier} autre {# fichiers}}`
-  scenarios.run(main, autostart: false, () => {
-    for name in ["old.json", "new.json"] { write_file(name, "\{\"a\": \"{source}\"}") }
-    write_file("fr.json", `{}`)
+  sources = "\{\"a\": \"{source}\"}"
+  with_files(sources, sources, `{}`, () => {
     write_file(
       "out.json",
       """
@@ -242,9 +204,8 @@ test "an approval that fails a newer check waits and isn't exported, but its tex
         }
         """,
     )
-    expect run_command("{arguments} --export fr.new.json")
+    expect expect_export(`{}`)
       == CommandResult { stdout: "Exported 0 translations. 2 words waiting in 1 message.\n" }
-    expect exported().is_empty()
 
     process = start("a (faulty)")
     press(process, "s", "Saved out.json. 2 words waiting")
@@ -257,44 +218,19 @@ test "an export doesn't overwrite a file that was loaded" with scenarios {
   target = each("old.json", "new.json", "./fr.json", "out.json")
   with_sample_files(() => {
     write_file("out.json", Saved.empty().encode())
-    before = read_file(target)
-    result = run_command("{arguments} --export {target}")
-    expect result.exit_code == 1 and result.stderr.contains("would overwrite")
-    expect read_file(target) == before
+    expect_refused(target, "would overwrite")
   })
 }
 
 test "an export doesn't take the place of a review that hasn't been saved yet" with scenarios {
   with_sample_files(() => {
-    result = run_command("{arguments} --export {each("out.json", "./out.json")}")
-    expect result.exit_code == 1 and read_file("out.json") is none
+    expect_refused(each("out.json", "./out.json"), "would take the place of out.json")
+    expect read_file("out.json") is none
   })
 }
 
 test "an export is written whole or not at all" with scenarios {
   with_sample_files(() => scenarios.check_all_or_nothing("{arguments} --export fr.new.json"))
-}
-
-// Runs a scene on a machine that has these catalogs.
-fn with_files(old_sources: Str, new_sources: Str, existing: Str, scene: fn()) {
-  scenarios.run(main, autostart: false, () => {
-    write_file("old.json", old_sources)
-    write_file("new.json", new_sources)
-    write_file("fr.json", existing)
-    scene()
-  })
-}
-
-// Exports, and expects this file, apart from its layout.
-fn expect_export(expected: Str, options: Str = "") -> CommandResult {
-  result = run_command("{arguments} {options} --export fr.new.json")
-  expect result.exit_code == 0
-  expect read_file("fr.new.json") == json.pretty(expected) + "\n"
-  result
-}
-
-fn expect_shown(process: HostProcess, texts: [Str]) {
-  expect texts.filter(text => not screen(process).contains(text)) == []
 }
 
 test "a nested release is matched with a flat translation by its ids" with scenarios {
@@ -661,13 +597,6 @@ fn beside_german_review(scene: fn()) {
 
 fn link(at: Path, to: Path) {
   main_host().run_function(() => file_details.make_symlink(to, at))
-}
-
-fn expect_refused(target: Str, reason: Str) {
-  before = read_file(target)
-  result = run_command("{arguments} --export {target}")
-  expect result.exit_code == 1 and result.stderr.contains(reason) and result.stdout == ""
-  expect read_file(target) == before
 }
 
 test "an export doesn't replace another language's review, even through a link" with scenarios {
