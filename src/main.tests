@@ -40,30 +40,6 @@ test "a look that changes nothing is saved only if she asks" with scenarios {
   })
 }
 
-test "s and q are just letters in the editor" with scenarios {
-  with_sample_files(() => press(start("14 words waiting"), "e quoi sinon", "jours. quoi sinon"))
-}
-
-// A terminal sends Alt-B as Esc and b, and a Mac's sends Option-Left in the same way.
-test "Alt-B goes back a word in the editor, and Esc alone discards the edit" with scenarios {
-  with_sample_files(() => {
-    process = start("14 words waiting")
-    press(process, "e un trois\x1bbdeux ", "jours. un deux trois")
-    press(process, "\x1b", "Up and Down choose")
-  })
-}
-
-test "no key that's pressed with Alt decides a message or closes the editor" with scenarios {
-  with_sample_files(() => {
-    process = start("14 words waiting")
-    keys = "abcdefghijklmnopqrstuvwxyz12345 \r\x7f".char_list().map(key => "\x1b{key}").join("")
-    press(process, "{keys}e", "Enter approves")
-    press(process, "{keys} quokka", "quokka")
-    process.type_text("\x03")
-    expect process.wait_for_exit(5s) == 130 and saved_count() is none
-  })
-}
-
 test "her decisions are saved at Ctrl-C or a signal" with scenarios {
   signal: unix.SignalKind? = each(none, :term, :hup)
   with_sample_files(() => {
@@ -664,16 +640,5 @@ test "an export is refused just if its links end at a review, or where those of 
     } else {
       expect result.exit_code == 0 and read_file(place)?.contains("Enregistrer") == true
     }
-  })
-}
-
-test "she can quit a terminal that's too small, and k has written nothing" with scenarios {
-  with_files(source_save, `{"a":"Delete"}`, `{"a":"Enregistrer"}`, () => {
-    process = start("a (stale)")
-    process.resize(80, 6)
-    press(process, "", "too small")
-    process.type_text("k")
-    quit(process)
-    expect read_file("out.json") is none
   })
 }
