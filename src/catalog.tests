@@ -1,3 +1,6 @@
+import server/scenarios { write_file }
+import ./scenes { expect_export, expect_shown, press, quit, start, with_files }
+
 test "a catalog keeps its order" {
   expect parse(`{"b": "1", "a": "2"}`).texts.keys() == ["b", "a"]
   expect parse("\u{feff}\{}").texts.is_empty()
@@ -66,4 +69,44 @@ test "a description goes with the text that's beside it, before or after" {
 
 test "only a locale at the top is the file's" {
   expect parse(`{"a": {"@@locale": "fr"}}`).locale is none
+}
+
+// The rest run the whole program.
+
+test "a nested release is matched with a flat translation by its ids" with scenarios {
+  old_sources = `{"file":{"save":"Save","delete":"Delete this file"}}`
+  new_sources =
+    `{"file":{"save":"Save","delete":"Delete this file now"},"help":{"title":"Get help"}}`
+  existing = `{"file.save":"Enregistrer","file.delete":"Supprimer ce fichier"}`
+  with_files(old_sources, new_sources, existing, () => {
+    _ = expect_export(`{"file":{"save":"Enregistrer"}}`)
+    process = start("6 words waiting")
+    expect_shown(process, ["✓ file.save", "~ file.delete", "+ help.title"])
+    press(process, "k", "Approved file.delete")
+    quit(process)
+    _ = expect_export(`{"file":{"save":"Enregistrer","delete":"Supprimer ce fichier"}}`)
+  })
+}
+
+test "a note's description is shown, and only the existing file's locale is exported"
+    with scenarios {
+  new_sources = `{"@@locale":"en","open":"Open",`
+    + `"@open":{"description":"A verb, on a button","placeholders":{},"max":12}}`
+  with_files(
+    `{"@@locale":"en","open":"Open"}`,
+    new_sources,
+    `{"open":"Ouvrir","@@locale":"fr"}`,
+    () => {
+      expect_shown(start("1 of 1 approved"), ["0 words waiting", "Note  A verb, on a button"])
+      expect expect_export(`{"@@locale":"fr","open":"Ouvrir"}`).stdout
+        .starts_with("Exported 1 translation.")
+
+      write_file("fr.json", `{"open":"Ouvrir","@@author":"Ann","@open":{"description":"Un verbe"}}`)
+      _ = expect_export(`{"open":"Ouvrir"}`)
+      for alone in [`{"@@locale":"f\"r"}`, `{"@@locale":["fr",null]}`] {
+        write_file("fr.json", alone)
+        _ = expect_export(alone)
+      }
+    },
+  )
 }

@@ -1,4 +1,6 @@
+import server/scenarios { read_file, run_command, write_file }
 import ./catalog
+import ./scenes { arguments, expect_export, expect_shown, press, quit, screen, start, with_files }
 
 test parse {
   "other"              => [:other]
@@ -114,4 +116,116 @@ test "an extra form is one that a family lacks, wherever the existing file keeps
   expect find_extra_form(source, catalog.parse("\{{usual}}").texts) is none
   id = "a.0.n_{each("zero", "few", "many")}"
   expect find_extra_form(source, catalog.parse("\{{usual}, \"{id}\": \"\"}").texts) == id
+}
+
+// The rest run the whole program. release.tests has a model of many releases.
+
+const english_files =
+  `{"files_one":"{{count}} file","files_other":"{{count}} files","kind_other":"Other"}`
+
+const polish_files = `{"files_one":"{{count}} plik","files_few":"{{count}} pliki",`
+  + `"files_other":"{{count}} pliku","kind_other":"Inne"}`
+
+test "her plural forms are each reviewed, and are remembered for the export and the next release"
+    with scenarios {
+  complete = `{"files_one":"{{count}} plik","files_few":"{{count}} pliki",`
+    + `"files_many":"{{count}} plików","files_other":"{{count}} pliku","kind_other":"Inne"}`
+  with_files(english_files, english_files, polish_files, () => {
+    process = start("4 of 5 approved", "--plurals other,many,few,one")
+    expect_shown(process, ["files_many (untranslated)", `Now   {{count}} files`, "1 word waiting"])
+    expect_shown(process, ["Wording taken from files_other"])
+    press(process, "eplików\r", `Not approved. Missing: {{count}}.`)
+    press(process, "\x15\{\{count}} plików\r", "5 of 5 approved")
+    press(process, "\x1b[B", "files_one (approved)")
+    expect not screen(process).contains("Wording taken")
+    quit(process)
+    expect expect_export(complete).stderr == ""
+
+    write_file("fr.json", complete)
+    write_file("new.json", english_files.replace("} files", "} new files"))
+    expect_shown(start("6 words waiting"), [
+      "~ files_few", "~ files_many", "~ files_other", "✓ files_one",
+    ])
+  })
+}
+
+test "a form that her language lacks isn't queued or exported, but its translation is kept"
+    with scenarios {
+  source = `{"n_zero":"No files","n_one":"One file","n_other":"{{count}} files"}`
+  with_files(source, source, `{"n_one":"1 件"}`, () => {
+    process = start("0 of 2 approved", "--plurals other")
+    expect_shown(process, ["+ n_zero", "+ n_other", "3 words waiting"])
+    press(process, "s", "Saved")
+    quit(process)
+    expect read_file("out.json") is some(file) and file.contains("1 件")
+    _ = expect_export(`{}`)
+
+    write_file("fr.json", `{}`)
+    expect_shown(start("1 of 3 approved", "--plurals one,other"), ["✓ n_one"])
+  })
+}
+
+test "forms that she gives again replace the saved ones, from the next save" with scenarios {
+  with_files(english_files, english_files, polish_files, () => {
+    first = start("2 of 2 approved", "--plurals other")
+    press(first, "s", "Saved")
+    quit(first)
+    quit(start("4 of 4 approved", "--plurals one,few,other"))
+    _ = expect_export(polish_files, "--plurals one,few,other")
+    _ = expect_export(`{"files_other":"{{count}} pliku","kind_other":"Inne"}`)
+
+    press(start("4 of 4 approved", "--plurals one,few,other"), "s", "Saved")
+    _ = expect_export(polish_files)
+  })
+}
+
+test "a save before she gives her forms doesn't make their translations stale" with scenarios {
+  with_files(english_files, english_files, polish_files, () => {
+    process = start("3 of 3 approved")
+    press(process, "s", "Saved")
+    quit(process)
+    _ = expect_export(polish_files, "--plurals one,few,many,other")
+  })
+}
+
+test "a form that an earlier version saved with no wording has to be reviewed" with scenarios {
+  with_files(english_files, english_files, polish_files, () => {
+    write_file(
+      "out.json",
+      `{"words_waiting": 0, "messages": {"files_few": `
+        + `{"status": "removed", "translations": [{"text": "{{count}} pliki"}]}}}`,
+    )
+    press(start("files_few (stale)", "--plurals one,few,other"), "k", "4 of 4 approved")
+  })
+}
+
+test "a source that leaves no place for a form that she needs is named with the id" with scenarios {
+  with_files(`{}`, `{"a":{"n_one":"1","n_other":"N"},"a.n_few":"F"}`, `{}`, () => {
+    result = run_command("{arguments} --plurals few,other")
+    expect result.exit_code == 1 and result.stderr.contains("new.json gives a.n_few twice")
+  })
+}
+
+test "an old source that leaves no place for a form that she needs isn't refused" with scenarios {
+  old_sources = `{"a":{"n_one":"1","n_other":"N"},"a.n_few":"F"}`
+  with_files(old_sources, `{"b":"F"}`, `{"a.n_few":"f"}`, () => {
+    _ = expect_export(`{"b":"f"}`, "--plurals few,other")
+  })
+}
+
+test "with no forms known, she's warned of one that would be left out" with scenarios {
+  with_files(english_files, english_files, polish_files, () => {
+    process = start("3 of 3 approved")
+    expect_shown(process, ["files_few", "--plurals"])
+    result = expect_export(
+      `{"files_one":"{{count}} plik","files_other":"{{count}} pliku","kind_other":"Inne"}`
+    )
+    expect result.stderr.contains("files_few") and result.stderr.contains("--plurals")
+
+    // It's her choice to leave one out.
+    expect expect_export(
+      `{"files_other":"{{count}} pliku","kind_other":"Inne"}`,
+      "--plurals other",
+    ).stderr == ""
+  })
 }
