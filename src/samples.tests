@@ -53,3 +53,8 @@ pub fn review_of(
 }
 
 pub fn french_review() -> Review { review_of(old_json, new_json, french_json) }
+
+// Saves `review`, and starts another session on that file.
+pub fn resumed(review: Review, old_sources: Str, new_sources: Str, existing: Str) -> Review {
+  review_of(old_sources, new_sources, existing, saved.decode(review.to_saved().encode()))
+}

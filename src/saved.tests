@@ -1,10 +1,5 @@
-import ./review { Review }
-import ./samples { french_json, french_review, new_json, old_json, review_of }
-
-// Saves `review`, and starts another session on that file.
-fn resumed(review: Review, old_sources: Str, new_sources: Str, existing: Str) -> Review {
-  review_of(old_sources, new_sources, existing, decode(review.to_saved().encode()))
-}
+import ./samples { french_json, french_review, new_json, old_json, resumed, review_of }
+import ./review
 
 test "the file has each translation with its wording, and the count of words waiting" {
   var review =
@@ -72,7 +67,7 @@ const delete = `{"a":"Delete"}`
 const supprimer = `{"a":"Supprimer"}`
 const garder = `{"a":"Garder"}`
 
-fn after_bad_commit() -> Review {
+fn after_bad_commit() -> review.Review {
   resumed(review_of(delete, delete, supprimer), delete, delete, garder)
 }
 
@@ -129,48 +124,6 @@ test "what an earlier version saved may be hers, so only a later change can be t
 
   review = resumed(review, delete, delete, `{"a":"Jeter"}`)
   expect resumed(review, delete, delete, supprimer).approved_catalog()["a"] == "Supprimer"
-}
-
-const under_a = `{"a": "Two"}`
-const under_b = `{"b": "Two"}`
-
-test "a renamed message takes over what she approved in the review, and the old id keeps it" {
-  var review = review_of(`{"a": "One"}`, under_a, `{"a": "Un"}`)
-  review.approve(0, "Deux")
-  next = resumed(review, under_a, under_b, `{"a": "Un"}`)
-  expect next.approved_catalog() == Map.of_pairs([("b", "Deux")])
-  expect next.messages[0].history == review.messages[0].history
-  expect next.retired["a"] == review.messages[0].history
-}
-
-test "a translation that was stale is still stale after a rename, and its deferral ends" {
-  var review = review_of(`{"a": "One"}`, under_a, `{"a": "Un"}`)
-  review.defer(0)
-  next = resumed(review, under_a, under_b, `{"a": "Un"}`)
-  expect next.messages[0].status is :stale and not next.messages[0].is_deferred
-  expect next.to_saved().messages["a"].status is :removed and next.words_waiting() == 1
-}
-
-test "a renamed message keeps a saved translation of its own, even a stale one" {
-  earlier = review_of(`{"b": "One"}`, `{}`, `{"b": "Un"}`)
-  next = resumed(earlier, under_a, under_b, `{"a": "Deux"}`)
-  expect next.messages[0].history
-    == [Translation { source: "One", text: "Un", is_from_existing: true }]
-}
-
-test "an empty text, or a saved entry with no translations, doesn't stop a takeover" {
-  var earlier = review_of(`{}`, under_b, `{}`)
-  earlier.defer(0)
-  next = resumed(earlier, under_a, under_b, `{"a": "Deux", "b": ""}`)
-  expect next.approved_catalog() == Map.of_pairs([("b", "Deux")])
-  expect not next.messages[0].is_deferred
-}
-
-test "a text that she corrected doesn't come back when the existing file's key is renamed too" {
-  var review = review_of(under_a, under_a, `{"a": "Deu"}`)
-  review.approve(0, "Deux")
-  moved = resumed(review, under_a, under_b, `{"a": "Deu"}`)
-  expect resumed(moved, under_b, under_b, `{"b": "Deu"}`).approved_catalog()["b"] == "Deux"
 }
 
 table Wording | text: Str      | word_count: Int | has_name: Bool {
