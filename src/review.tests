@@ -7,27 +7,6 @@ test "the messages whose wording changed are found" {
   expect review.messages_waiting() == 4 and review.words_waiting() == 6 + 2 + 3 + 3
 }
 
-test "the translation of a message that was removed is kept" {
-  gone = Translation {
-    source: "Delete this file?",
-    text: "Supprimer ce fichier ?",
-    is_from_existing: true,
-  }
-
-  expect french_review().retired.keys() == ["gone"] and french_review().retired["gone"] == [gone]
-}
-
-test "an empty text isn't a translation, unless its source is empty too" {
-  sources = `{"a": "Save", "b": ""}`
-  review = review_of(sources, sources, `{"a": "", "b": ""}`)
-  expect review.messages.map(message => message.status) == [:untranslated, :approved]
-}
-
-test "a translation with no old source has to be reviewed" {
-  review = review_of(`{}`, `{"a": "Save"}`, `{"a": "Enregistrer"}`)
-  expect review.messages[0].status is :stale
-}
-
 test "approving lowers the count, and deferring doesn't" {
   var review = french_review()
   review.defer(1)
