@@ -6,7 +6,10 @@ import ./catalog { Catalog }
 import ./review { Review }
 import ./view
 
+pub const up = "\x1b[A"
 pub const down = "\x1b[B"
+pub const home = "\x1b[H"
+pub const end = "\x1b[F"
 pub const escape = "\x1b"
 pub const clear_line = "\x15"
 pub const page_up = "\x1b[5~"

@@ -1,5 +1,6 @@
 // What an export holds, and which files it may replace.
 import file_details
+import io
 import server/scenarios { CommandResult, main_host, read_file, run_command, write_file }
 import ./samples
 import ./saved { Saved }
@@ -117,6 +118,14 @@ test "an export doesn't take the place of a review that hasn't been saved yet" w
   with_sample_files(() => {
     expect_refused(each("out.json", "./out.json"), "would take the place of out.json")
     expect read_file("out.json") is none
+  })
+}
+
+test "an export to a folder fails, and leaves it empty" with scenarios {
+  with_files(source_save, source_save, `{"a":"Enregistrer"}`, () => {
+    main_host().run_function(() => io.make_folders("empty"))
+    expect_refused("empty", "can't export")
+    main_host().run_function(() => { expect io.list_names("empty") == [] })
   })
 }
 

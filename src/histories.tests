@@ -82,6 +82,15 @@ test "what she corrects or keeps stands against a text that the review already h
     == her_text
 }
 
+test "once the existing file has replaced her correction, it can go back to either text" {
+  misspelled = `{"a":"Suprimer"}`
+  var review = review_of(delete, delete, misspelled)
+  review.approve(0, "Supprimer")
+  review = resumed(review, delete, delete, garder)
+  (existing, text) = each((garder, "Garder"), (misspelled, "Suprimer"), (supprimer, "Supprimer"))
+  expect resumed(review, delete, delete, existing).approved_catalog()["a"] == text
+}
+
 test "her own translation comes back when a faulty text is taken back, and then it stands" {
   source = `{"a":"Hi {name}"}`
   var review = review_of(`{}`, source, `{}`)

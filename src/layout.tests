@@ -30,6 +30,15 @@ test "a message that's taller than the screen scrolls, and the next starts at it
   expect desk.press(down).contains("top")
 }
 
+test "Page Down and Page Up move five lines" {
+  lines = List.filled_by(40, at => "Line {at + 1}")
+  var desk = Desk(Review.new(Catalog(), catalog_with(lines.join("\n")), Catalog()))
+  for (key, first) in [("", "1"), (page_down, "6"), (page_down, "11"), (page_up, "6")] {
+    screen = desk.press(key)
+    expect screen.cut_text("Line ").1?.starts_with("{first} ") == true
+  }
+}
+
 test "paging skips no line in a short terminal, down or up" {
   (rows, keys) = each((7, ""), (9, ""), (12, "e"), (16, "e1\n2\n3\n4\n5"))
   lines = List.filled_by(10, at => "Line {at + 1}")
@@ -98,6 +107,17 @@ test "k approves with seven rows, but not with six" {
   expect desk.press("k").contains("Approved a.") and desk.approved("a") == "Enregistrer"
 }
 
+test "k approves with eighteen columns, but not with seventeen" {
+  var desk = reworded_desk()
+  desk.session.resize((17, 24))
+  expect desk.press("k").words().list().join(" ").contains("The terminal is too small.")
+  expect desk.approved("a") is none
+  desk.session.resize((18, 24))
+  expect not desk.press("").contains("small")
+  _ = desk.press("k")
+  expect desk.approved("a") == "Enregistrer"
+}
+
 test "u takes nothing back while the terminal is too small" {
   var desk = reworded_desk()
   _ = desk.press("k")
@@ -123,6 +143,19 @@ test "she can quit a terminal that's too small, and k has written nothing" with 
     process.type_text("k")
     quit(process)
     expect read_file("out.json") is none
+  })
+}
+
+test "with a draft waiting there, only Ctrl-C quits, and it writes nothing" with scenarios {
+  with_files(`{"a":"Save"}`, `{"a":"Delete"}`, `{"a":"Enregistrer"}`, () => {
+    process = start("a (stale)")
+    press(process, "e", "Enter approves")
+    process.resize(80, 6)
+    press(process, "", "Your draft is waiting.")
+    process.type_text("q")
+    expect process.wait_for_exit(2s) is none
+    process.type_text("\x03")
+    expect process.wait_for_exit(5s) == 130 and read_file("out.json") is none
   })
 }
 

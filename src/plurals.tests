@@ -1,5 +1,6 @@
-import server/scenarios { read_file, run_command, write_file }
+import server/scenarios { read_file, run_command, wait, write_file }
 import ./catalog
+import ./desks { down, page_down }
 import ./scenes { arguments, expect_export, expect_shown, press, quit, screen, start, with_files }
 
 test parse {
@@ -227,5 +228,18 @@ test "with no forms known, she's warned of one that would be left out" with scen
       `{"files_other":"{{count}} pliku","kind_other":"Inne"}`,
       "--plurals other",
     ).stderr == ""
+  })
+}
+
+test "the warning stays while she pages, and goes when she moves" with scenarios {
+  source = `{"f_one":"file","f_other":"files"}`
+  with_files(source, source, `{"f_one":"plik","f_few":"pliki","f_other":"pliku"}`, () => {
+    process = start("f_one (approved)")
+    process.type_text(page_down)
+    wait(1s)
+    warning = ["plural form f_few", "--plurals"]
+    expect_shown(process, warning)
+    press(process, down, "f_other (approved)")
+    expect not warning.any(text => screen(process).contains(text))
   })
 }

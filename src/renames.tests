@@ -3,8 +3,9 @@ import ./memory { Memory }
 import ./message { Status, Translation }
 import ./review { Review }
 import ./samples { resumed, review_of, texts_of }
-import ./saved
-import ./scenes { expect_export, expect_shown, press, quit, screen, start, with_files }
+import ./scenes {
+  expect_export, expect_shown, press, quit, saved_translations, screen, start, with_files,
+}
 
 // Which messages are renamed.
 
@@ -152,10 +153,8 @@ fn with_renamed_message(scene: fn()) {
   )
 }
 
-// The texts that the saved review has for this id.
 fn saved_texts(id: Str) -> List<Text> {
-  file = saved.decode(read_file("out.json") else panic("it wasn't saved"))
-  file.messages[id].translations.map(translation => translation.text)
+  saved_translations(id).map(translation => translation.text)
 }
 
 const english_docs = `{"docs_one":"{{count}} file","docs_other":"{{count}} files"}`

@@ -3,9 +3,12 @@ import server/scenarios {
   HostProcess, becomes_true, power_loss, read_file, remove_file, set_disk_fault, wait, write_file,
 }
 import unix
+import ./message { Translation }
 import ./samples
 import ./saved { Saved }
-import ./scenes { expect_export, press, quit, screen, start, with_files, with_sample_files }
+import ./scenes {
+  expect_export, press, quit, saved_translations, screen, start, with_files, with_sample_files,
+}
 
 fn saved_count() -> Int? { saved.decode(try read_file("out.json")).words_waiting }
 
@@ -48,6 +51,19 @@ test "a look that changes nothing is saved only if she asks" with scenarios {
     expect saved_count() is none
     press(start("14 words waiting"), "s", "Saved")
     expect saved_count() == 14
+  })
+}
+
+test "keeping an existing translation saves it as hers, until she undoes that" with scenarios {
+  existing = Translation { source: "Save", text: "Enregistrer", is_from_existing: true }
+  with_files(`{"a":"Save"}`, `{"a":"Save"}`, `{"a":"Enregistrer"}`, () => {
+    process = start("a (approved)")
+    press(process, "ks", "Saved")
+    expect saved_translations("a")
+      == [existing, Translation { ..existing, is_from_existing: false }]
+    press(process, "u", "Took back the decision on a.")
+    quit(process)
+    expect saved_translations("a") == [existing]
   })
 }
 
@@ -100,6 +116,29 @@ test "her decisions are saved at Ctrl-C or a signal" with scenarios {
     if signal is some(kind) { process.signal(kind) } else { process.type_text("\x03") }
     expect process.wait_for_exit(5s) is some(code) and code > 128
     expect saved_count() == 8
+  })
+}
+
+test "if she has decided nothing, leaving says so, even after a save" with scenarios {
+  asks_to_save = each(false, true)
+  with_files(`{}`, `{"a":"Save"}`, `{"a":"Enregistrer"}`, () => {
+    process = start("a (stale)")
+    if asks_to_save { press(process, "s", "Saved") }
+    quit(process)
+    expect screen(process).trim() == "No changes. 1 word waiting in 1 message."
+    expect (read_file("out.json") is not none) == asks_to_save
+  })
+}
+
+test "a save that she asked for, and that failed, is made and reported on leaving" with scenarios {
+  with_sample_files(() => {
+    process = start("14 words waiting")
+    set_disk_fault(:full)
+    press(process, "s", "Not saved")
+    set_disk_fault(:ok)
+    process.type_text("\x03")
+    expect process.wait_for_exit(5s) == 130 and saved_count() == 14
+    expect screen(process).trim() == "Saved out.json. 14 words waiting in 4 messages."
   })
 }
 

@@ -5,7 +5,9 @@ import server/scenarios {
   CommandResult, HostProcess, becomes_true, read_file, run_command, start_command, write_file,
 }
 import ./main
+import ./message { Translation }
 import ./samples
+import ./saved
 
 pub const arguments = "old.json new.json fr.json out.json"
 
@@ -49,6 +51,11 @@ pub fn quit(process: HostProcess) {
 
 pub fn expect_shown(process: HostProcess, texts: [Str]) {
   expect texts.filter(text => not screen(process).contains(text)) == []
+}
+
+// The translations that the saved review has for this id.
+pub fn saved_translations(id: Str) -> List<Translation> {
+  saved.decode(read_file("out.json") else panic("it wasn't saved")).messages[id].translations
 }
 
 // Exports, and expects this file, apart from its layout.

@@ -3,7 +3,7 @@
 import unicode
 import server/scenarios { read_file }
 import ./catalog { Catalog }
-import ./desks { Desk, clear_line, down, escape, page_down }
+import ./desks { Desk, clear_line, down, end, escape, home, page_down, up }
 import ./review { Review }
 import ./samples { french_review, review_of }
 import ./saved
@@ -28,6 +28,11 @@ test "the first stale message is shown, with its changed words highlighted" {
   expect underlined(desk.frame_after("")) == ["14", "30", "14"]
 }
 
+test "a translation with no old source says that its wording isn't known" {
+  var desk = Desk(review_of(`{}`, `{"a":"Save"}`, `{"a":"Enregistrer"}`))
+  expect desk.press("").contains("a (stale)") and desk.press("").contains("Was   not known")
+}
+
 test "a wording that has only gained a zero-width space shows where" {
   var desk = Desk(review_of(`{"a": "Save"}`, `{"a": "Save\u200b"}`, `{"a": "Enregistrer"}`))
   expect underlined(desk.frame_after("")) == ["‹U+200B›"]
@@ -50,6 +55,13 @@ test "the arrows move through the queue, which ends with what's approved" {
   var desk = Desk(french_review())
   expect desk.press(down.repeat(3)).contains("delete (untranslated)")
   expect desk.press(down.repeat(3)).contains("save (approved)")
+}
+
+test "End and Home go to the ends of the queue, and Up stops at its top" {
+  var desk = Desk(review_of(`{}`, `{"a":"One","b":"Two","c":"Three"}`, `{}`))
+  expect desk.press(end).contains("c (untranslated)")
+  expect desk.press(home).contains("a (untranslated)")
+  expect desk.press(up).contains("a (untranslated)")
 }
 
 test "a release may have no messages" {
@@ -188,7 +200,7 @@ test "no keys approve a message but the one on the screen, or with other placeho
     clear_line,
     escape,
     down,
-    "\x1b[A",
+    up,
     page_down,
   ]
   var desk = Desk(french_review())
