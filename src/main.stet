@@ -84,22 +84,21 @@ fn run_on_screen(edit app: App, edit file: SaveFile) -> ui.Ending {
   ending
 }
 
-// Saves her decisions however the screen ended.
+// Saves her decisions however the screen ended, and says how things stand.
 fn finish(review: Review, edit file: SaveFile) {
   claim if succeeds { not file.is_behind(review) }
 
   // An earlier save isn't enough, since the file may have changed after it.
   claim before saving.summary(_, _) { SaveFile.save returned _ }
 
-  has_changes = review.revision != 0 or file.is_behind(review)
-  if has_changes or file.is_needed(review) {
-    file.save(review) catch e {
-      Console.print(json.pretty(json.encode(review.new_approvals())))
-      fail Failure { message: "can't save, so what you approved is printed above: {e}" }
-    }
+  // Even with no decisions, she's told that a save which had failed has now been made.
+  has_news = review.has_changed() or file.is_behind(review)
+  file.save_on_leaving(review) catch e {
+    Console.print(json.pretty(json.encode(review.new_approvals())))
+    fail Failure { message: "can't save, so what you approved is printed above: {e}" }
   }
 
-  if has_changes {
+  if has_news {
     Console.print(saving.summary(review, file))
   } else {
     Console.print("No changes. {review.describe_waiting()}")

@@ -182,6 +182,9 @@ pub fn Review.undo(edit self) -> Size? {
   position
 }
 
+// Whether she has made a decision in this session, even one that she has since taken back.
+pub fn Review.has_changed(self) -> Bool { @revision != 0 }
+
 pub fn Review.messages_waiting(self) -> Size { @messages.count(message => message.is_waiting()) }
 
 // A message that's waiting counts with all the words of its new wording.

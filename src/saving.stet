@@ -9,13 +9,15 @@ const autosave_interval = 1s
 // How long to wait for another session that's saving the same file.
 const max_wait = 5s
 
+// How this session's latest save went. `revision` is that of the review which it saved.
+type LastSave = not_tried | made(revision: Int) | failed
+
 pub type SaveFile {
   path: Path,
   // What the file may hold, if nobody else has changed it. A save that fails may still have
   // replaced it, and then there are two possibilities.
   own_contents: List<List<u8>>,
-  revision: Int? = 0,       // that of the review at the last save, or none if that failed
-  has_saved: Bool = false,  // in this session
+  last_save: LastSave = :not_tried,
 }
 
 // `contents` is what was read from the file, or none if it's missing.
@@ -23,29 +25,33 @@ pub fn SaveFile.new(take path: Path, take contents: List<u8>?) -> SaveFile {
   SaveFile { path, own_contents: if take contents is some(bytes) { [bytes] } else { [] } }
 }
 
-pub fn SaveFile.is_behind(self, review: Review) -> Bool { @revision != review.revision }
-
-// A session in which she has only looked leaves the file alone, whatever has happened to it.
-pub fn SaveFile.is_needed(self, review: Review) -> Bool { @has_saved or @is_behind(review) }
+// Whether a save is due, because the review has changed or the last one failed.
+pub fn SaveFile.is_behind(self, review: Review) -> Bool {
+  match @last_save {
+    :not_tried => review.has_changed()
+    :made(revision) => revision != review.revision
+    :failed => true
+  }
+}
 
 // Fails with `changed` instead of overwriting what someone else has written.
 pub fn SaveFile.save(edit self, review: Review) {
   // A save that fails leaves the file behind, so that it's tried again.
-  claim if succeeds { @has_saved and not @is_behind(review) }
+  claim if succeeds {
+    @last_save == :made(review.revision) and not @is_behind(review)
+  }
+
   claim if fails { @is_behind(review) }
   claim before io.update(path, _, _, _) { path == old @path }
 
   // It succeeds only by writing the file, or by finding that it still holds the last save.
   claim if succeeds {
     io.update returned _ or any io.read(path, _) returned found {
-      path == @path
-        and @own_contents.has(found)
-        and old @has_saved
-        and not (old self).is_behind(review)
+      path == @path and @own_contents.has(found) and old @last_save == :made(review.revision)
     }
   }
 
-  if @has_saved and not @is_behind(review) and @is_untouched() { return }
+  if @last_save == :made(review.revision) and @is_untouched() { return }
   contents = review.to_saved().encode().into_bytes()
   var own = replace(edit @own_contents, [])
   io.update(@path, wait: max_wait, f: found => {
@@ -58,13 +64,21 @@ pub fn SaveFile.save(edit self, review: Review) {
     contents
   }) catch e {
     @own_contents = own
-    @revision = none
+    @last_save = :failed
     fail e
   }
 
   @own_contents = [contents]
-  @revision = review.revision
-  @has_saved = true
+  @last_save = :made(review.revision)
+}
+
+// Every way of leaving comes here. An earlier save isn't enough, since the file may have changed
+// after it. But if she has only looked, the file is left alone, whatever has happened to it.
+pub fn SaveFile.save_on_leaving(edit self, review: Review) {
+  claim if succeeds { not @is_behind(review) }
+
+  has_only_looked = @last_save is :not_tried and not review.has_changed()
+  if not has_only_looked { @save(review) }
 }
 
 // If the file can't be read, trying to save it will say why.
@@ -87,19 +101,25 @@ pub fn handle_events(edit app: App, edit file: SaveFile) {
   }
 
   if ui.is_pressed(:char('q'), help: "quit") {
-    if not file.is_needed(app.review) or try_save(edit app, edit file) { ui.quit() }
+    file.save_on_leaving(app.review) catch e { return show_failure(edit app, e) }
+    app.save_problem = none
+    ui.quit()
   }
 }
 
 fn try_save(edit app: App, edit file: SaveFile) -> Bool {
   file.save(app.review) catch e {
-    app.save_problem = "Not saved: {e}. Ctrl-C leaves, and prints what you approved."
-    if app.notice is some(:saved(_)) { app.notice = none }
+    show_failure(edit app, e)
     return false
   }
 
   app.save_problem = none
   true
+}
+
+fn show_failure(edit app: App, failure: io.Error) {
+  app.save_problem = "Not saved: {failure}. Ctrl-C leaves, and prints what you approved."
+  if app.notice is some(:saved(_)) { app.notice = none }
 }
 
 pub fn summary(review: Review, file: SaveFile) -> Text {
