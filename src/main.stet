@@ -2,7 +2,6 @@
 //
 // Takes a translator through the messages whose source wording has changed.
 import cli
-import file_details
 import io
 import json
 import screen_io { ScreenIo }
@@ -11,6 +10,8 @@ import terminal
 import extra/term_ui as ui
 import ./app { App }
 import ./catalog { Document }
+import ./command_line { Options }
+import ./exporting
 import ./plurals
 import ./release { Release }
 import ./review { Review }
@@ -18,27 +19,8 @@ import ./saved { Saved }
 import ./saving { SaveFile }
 import ./view
 
-// Reviews the translations that a new release has left behind.
-data Options {
-  old_sources: cli.File,  // the source text that was translated
-  new_sources: cli.File,  // the source text of the new release
-  existing: cli.File,     // the translations of OLD
-  out: cli.File,          // where to save the review, and to resume it from
-  plurals: FormList?,     // your language's plural forms, such as one,few,many,other
-  export: cli.File?,      // write just the approved translations to FILE, instead of reviewing
-}
-
-type FormList = Text
-  where plurals.parse(it) is not none,
-    "takes forms from zero, one, two, few, many and other, joined by commas, and needs other"
-
-Options is cli.Cli {
-  old_sources as "OLD", new_sources as "NEW", existing as "EXISTING", out as "OUT"
-  plurals as "--plurals FORMS", export as "--export FILE"
-}
-
 // The saved review and the export are all that's ever written.
-claim never uses files except [files.read, SaveFile.save, export]
+claim never uses files except [files.read, SaveFile.save, exporting.export]
 
 // How long the program has to finish after a signal such as SIGTERM.
 const time_to_stop = 5s
@@ -105,66 +87,16 @@ fn finish(review: Review, edit file: SaveFile) {
   }
 }
 
-fn export(release: Release, target: cli.File, options: Options) {
-  // It writes the approved translations, and not over a file that was loaded or a review.
-  claim never uses files except [files.read, io.save]
-  claim before io.save(path, contents, _) {
-    contents == release.shape.export(release.review.approved_catalog()).encode(release.locale)
-      and io.is_same_file(path, options.old_sources.path()) returned false
-      and io.is_same_file(path, options.new_sources.path()) returned false
-      and io.is_same_file(path, options.existing.path()) returned false
-      and io.is_same_file(path, options.out.path()) returned false
-      and leads_into(path, options.out.path()) returned false
-      and holds_review(path) returned false
-  }
-
-  approved = release.review.approved_catalog()
-  exported = release.shape.export(approved)
-  encoded = exported.encode(release.locale)
-  {
-    for input in [options.old_sources, options.new_sources, options.existing, options.out] {
-      if io.is_same_file(target.path(), input.path()) {
-        fail Failure { message: "the export would overwrite {input}" }
-      }
+fn run_export(release: Release, target: cli.File, options: Options) {
+  counts = exporting.export(release, target, options) catch e {
+    match e {
+      exporting.Refusal(refusal) => fail Failure { message: "{refusal}" }
+      io.Error(failure) => fail Failure { message: "can't export: {failure}" }
     }
-
-    // `is_same_file` is false for a review that hasn't been saved yet.
-    if leads_into(target.path(), options.out.path()) {
-      fail Failure { message: "the export would take the place of {options.out}" }
-    }
-
-    if holds_review(target.path()) {
-      fail Failure { message: "{target} is a saved review, so the export won't replace it" }
-    }
-
-    io.save(target.path(), encoded)
-  } catch io.Error(e) {
-    fail Failure { message: "can't export: {e}" }
-  }
-
-  count = exported.texts().size
-  var report = "Exported {count.with_noun("translation", "translations")}"
-  if count < approved.size {
-    report.add(", and held back {(approved.size - count).with_commas()} in unfinished lists")
   }
 
   if release.warning is some(warning) { Log.line("restale: {system.unquoted_line(warning)}") }
-  Console.print("{report}. {release.review.describe_waiting()}")
-}
-
-// `is_within` alone doesn't follow a link to a file that's missing, though a save does.
-fn leads_into(path: Path, place: Path) -> Bool {
-  io.is_within(destination(path), destination(place))
-}
-
-// The file that a save to `path` would write. A link that a save wouldn't follow stands for itself.
-fn destination(path: Path) -> Path {
-  file_details.resolve_link(path) catch io.Error { reason: :denied, .. } { path }
-}
-
-// A device or a pipe isn't read, since that could wait forever.
-fn holds_review(path: Path) -> Bool {
-  io.stat(path)?.kind == :file and saved.is_review(io.read(path))
+  Console.print("{counts.describe()} {release.review.describe_waiting()}")
 }
 
 fn run(options: Options) -> u8 {
@@ -180,7 +112,7 @@ fn run(options: Options) -> u8 {
   }
 
   if options.export is some(target) {
-    export(release, target, options)
+    run_export(release, target, options)
     return 0
   }
 
