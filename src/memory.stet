@@ -45,7 +45,8 @@ fn add_wordings(edit index: Index, history: [Translation]) {
   }
 }
 
-// The translation at `at` isn't blank, and she didn't go on to correct it.
+// The translation at `at` isn't blank, and no later one of the same wording has superseded it, as
+// one does when she corrects it, or the existing file replaces or withdraws it.
 spec fn is_standing(history: [Translation], at: Int) -> Bool {
   0 <= at < history.size
     and not is_blank(history[at].text)
@@ -62,7 +63,7 @@ spec fn covers_exact(found: [Suggestion], wording: Str, history: [Translation]) 
 }
 
 // The message with this id has a standing translation of `source`, and it's `text`.
-spec fn is_hers(review: Review, id: Str, source: Str, text: Str) -> Bool {
+spec fn stands_in_review(review: Review, id: Str, source: Str, text: Str) -> Bool {
   (any message in review.messages {
     message.id == id and stands_in(message.history, source, text)
   }) or (review.retired.get(id) is some(history) and stands_in(history, source, text))
@@ -88,10 +89,11 @@ pub fn Memory.suggest(self, review: Review, position: Size) -> List<Suggestion> 
 
   claim every _, history in review.retired { covers_exact(result, wording, history) }
 
-  // Each suggestion is a translation of hers, shown with the wording that it was really for.
+  // Each suggestion is a translation that the review has, whether she approved it or it came from
+  // the existing file. It's shown with the wording that it was really for.
   claim every found in result {
     any text: Text {
-      is_hers(review, found.id, found.source, text) and found.is_made_from(text, wording)
+      stands_in_review(review, found.id, found.source, text) and found.is_made_from(text, wording)
     }
   }
 
@@ -108,7 +110,7 @@ fn gather(review: Review, position: Size) -> List<Earlier> {
   }
 
   claim every _, history in review.retired { lists_all(result, history) }
-  claim are_hers(result, review)
+  claim all_stand_in_review(result, review)
 
   wanted = review.messages[position]
 
@@ -119,7 +121,7 @@ fn gather(review: Review, position: Size) -> List<Earlier> {
   if wanted.status is :approved | :faulty { earlier.retain(own => own.source != wanted.source) }
 
   for other, message in review.messages {
-    invariant are_hers(earlier, review)
+    invariant all_stand_in_review(earlier, review)
     invariant is_current_for(wanted.history, wanted.source) or lists_all(earlier, wanted.history)
     invariant every done in 0..other {
       done == position or lists_all(earlier, review.messages[done].history)
@@ -147,11 +149,14 @@ spec fn lists_all(earlier: [Earlier], history: [Translation]) -> Bool {
   }
 }
 
-spec fn are_hers(earlier: [Earlier], review: Review) -> Bool {
-  every listed in earlier { is_hers(review, listed.id, listed.source, listed.text) }
+spec fn all_stand_in_review(earlier: [Earlier], review: Review) -> Bool {
+  every listed in earlier {
+    stands_in_review(review, listed.id, listed.source, listed.text)
+  }
 }
 
-// Adds the newest first, and leaves out any that she went on to correct.
+// Adds the newest first, and leaves out any that's blank, or that was corrected, replaced or
+// withdrawn.
 fn add_history(edit earlier: List<Earlier>, id: Str, history: [Translation]) {
   from id, history
   claim (old earlier).is_prefix_of(earlier) and lists_all(earlier, history)
@@ -161,8 +166,8 @@ fn add_history(edit earlier: List<Earlier>, id: Str, history: [Translation]) {
 
   for at, translation in reverse history {
     source = translation.source else continue
-    is_corrected = history[at + 1..].any(later => later.source == source)
-    if is_corrected or is_blank(translation.text) { continue }
+    is_superseded = history[at + 1..].any(later => later.source == source)
+    if is_superseded or is_blank(translation.text) { continue }
     earlier.push(Earlier { id, source, text: translation.text })
   }
 }

@@ -27,7 +27,7 @@ const separating_spaces = [" ", "\u{a0}", "\u{2009}", "\u{202f}"]
 pub fn carry(before: Str, after: Str, translation: Str) -> Carry {
   spec was = find_numbers(before)
   spec now = find_numbers(after)
-  spec hers = find_numbers(translation)
+  spec in_translation = find_numbers(translation)
   claim (result is :unchanged)
     == (was.size == now.size
       and every index in 0..was.size { was[index].spelling == now[index].spelling })
@@ -35,7 +35,7 @@ pub fn carry(before: Str, after: Str, translation: Str) -> Carry {
   // There's no doubt which number is which.
   claim if result is :carried(..) {
     was.size == now.size and every index, from in was {
-      from.spelling == now[index].spelling or (is_only(was, from) and is_only(hers, from))
+      from.spelling == now[index].spelling or (is_only(was, from) and is_only(in_translation, from))
     }
   }
 
@@ -46,8 +46,8 @@ pub fn carry(before: Str, after: Str, translation: Str) -> Carry {
   // All the changed numbers are carried, and every other byte stays.
   claim if result is :carried(changed, _) {
     any spellings: List<Text> {
-      is_respelled(changed, translation, hers, spellings)
-        and are_carried(spellings, hers, was, now, was.size)
+      is_respelled(changed, translation, in_translation, spellings)
+        and are_carried(spellings, in_translation, was, now, was.size)
     }
   }
 

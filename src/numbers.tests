@@ -176,13 +176,14 @@ table Suffix | text: Str | capitals: Str? {
 }
 
 test "digits that touch capitals are carried only if the wording has those after the same number" {
-  (ours, hers) = (each(Suffix.all), each(Suffix.all))
+  (our_suffix, her_suffix) = (each(Suffix.all), each(Suffix.all))
   for our_gap in ["", " ", "\u{a0}"] {
     for her_gap in ["", " "] {
       // The 7 doesn't change, so its capitals neither stop a carry nor allow one.
-      wording = "Get #{our_gap}{ours.text}, or 7 FA"
-      translation = "7XL ou #{her_gap}{hers.text}"
-      is_clear = her_gap == " " or hers.capitals is none or hers.capitals == ours.capitals
+      wording = "Get #{our_gap}{our_suffix.text}, or 7 FA"
+      translation = "7XL ou #{her_gap}{her_suffix.text}"
+      is_clear =
+        her_gap == " " or her_suffix.capitals is none or her_suffix.capitals == our_suffix.capitals
       expect carried(
         wording.replace("#", "2"),
         wording.replace("#", "3"),
@@ -222,11 +223,11 @@ test "it's all or nothing, even if one of the numbers is in full-width digits" {
 
 test "a number in another script stops a carry just if it changed, or could be the one" {
   script = each("٠١٢٣", "۰۱۲۳", "०१२३", "０１２３").char_list()
-  (was, now, hers) = (each(1..=3), each(1..=3), each(1..=3))
+  (was, now, translated) = (each(1..=3), each(1..=3), each(1..=3))
   (before, after) = ("{script[was]} cats, 2 dogs", "{script[now]} cats, 7 dogs")
-  is_clear = was == now and was != 2 and hers != 2
-  expect carried(before, after, "2 et {script[hers]}")
-    == if is_clear { "7 et {script[hers]}" } else { none }
+  is_clear = was == now and was != 2 and translated != 2
+  expect carried(before, after, "2 et {script[translated]}")
+    == if is_clear { "7 et {script[translated]}" } else { none }
 }
 
 test "a carry never makes a placeholder out of text" {

@@ -27,8 +27,8 @@ fn key_for(stem: Str, form: Form) -> Text { "{stem}_{form.name}" }
 fn Family.id(self, form: Form) -> Text { @other_id.trim_suffix("other") + form.name }
 
 // A family has the forms of her language, and `zero` too if the source has it.
-fn Family.needs(self, form: Form, hers: Forms) -> Bool {
-  hers.has(form) or (form is :zero and @forms.has(:zero))
+fn Family.needs(self, form: Form, her_forms: Forms) -> Bool {
+  her_forms.has(form) or (form is :zero and @forms.has(:zero))
 }
 
 // Returns the family that this key of the object is in.
@@ -82,8 +82,8 @@ fn gaps(source: Document) -> Gaps {
 
 // Returns the messages that the source has for her language. Unlike `expand`, it refuses no source,
 // since nothing is exported in the old one's shape.
-pub fn contents(source: Document, hers: Forms?) -> Contents {
-  claim if hers is none {
+pub fn contents(source: Document, her_forms: Forms?) -> Contents {
+  claim if her_forms is none {
     every id: Text {
       result.get(id)?.wording == source.texts.get(id) and result.get(id)?.form is none
     }
@@ -92,7 +92,7 @@ pub fn contents(source: Document, hers: Forms?) -> Contents {
   var found = Contents()
   found.reserve(source.texts.size)
   for id, wording in source.texts { found[id] = Content { wording } }
-  forms = hers else return found
+  forms = her_forms else return found
   for family in families(source.shape) {
     for form in Form.all {
       id = family.id(form)
@@ -116,12 +116,16 @@ pub fn contents(source: Document, hers: Forms?) -> Contents {
 
 // Returns the wording that each existing translation was made for. That covers the forms that she
 // doesn't need, since a save records their wording, and she may need them later.
-pub fn old_wordings(take old_sources: Document, new_sources: Catalog, hers: Forms?) -> Catalog {
+pub fn old_wordings(
+  take old_sources: Document,
+  new_sources: Catalog,
+  her_forms: Forms?,
+) -> Catalog {
   missing = gaps(old_sources)
   var wordings = take old_sources.texts
   for id, other_id in missing {
     // With no forms known, a key of the new source is an ordinary message.
-    if wordings.has(id) or (hers is none and new_sources.has(id)) { continue }
+    if wordings.has(id) or (her_forms is none and new_sources.has(id)) { continue }
     wordings[id] = copy wordings[other_id]
   }
 
@@ -137,11 +141,11 @@ pub fn find_extra_form(source: Document, existing: Catalog) -> Text? {
 pub data Clash { id: Text }
 
 // Returns the source as it is for her language.
-pub fn expand(source: Document, hers: Forms) -> Document {
+pub fn expand(source: Document, her_forms: Forms) -> Document {
   // Every family, at any depth, has a message for each of her forms, under that form's key.
   claim if succeeds {
     every route: Route {
-      covers(result.shape, source.shape, route, hers)
+      covers(result.shape, source.shape, route, her_forms)
         and if text_at(result.shape, route) is some(id) { result.texts.has(id) }
     }
   }
@@ -156,7 +160,7 @@ pub fn expand(source: Document, hers: Forms) -> Document {
     }
   }
 
-  shape = expand_shape(source.shape, source.texts, hers)
+  shape = expand_shape(source.shape, source.texts, her_forms)
   missing = gaps(source)
   var texts = Catalog(), hints = source.hints
   for id in shape.texts() {
@@ -171,8 +175,8 @@ pub fn expand(source: Document, hers: Forms) -> Document {
   Document { shape, texts, hints }
 }
 
-fn expand_shape(shape: Shape, texts: Catalog, hers: Forms) -> Shape {
-  claim if succeeds { is_expansion(result, shape, hers) }
+fn expand_shape(shape: Shape, texts: Catalog, her_forms: Forms) -> Shape {
+  claim if succeeds { is_expansion(result, shape, her_forms) }
 
   match shape {
     :text(_) => shape
@@ -180,9 +184,9 @@ fn expand_shape(shape: Shape, texts: Catalog, hers: Forms) -> Shape {
       var shapes = List<Shape>()
       for position, item in items {
         invariant shapes.size == position
-        invariant every done in 0..position { is_expansion(shapes[done], items[done], hers) }
+        invariant every done in 0..position { is_expansion(shapes[done], items[done], her_forms) }
 
-        shapes.push(expand_shape(item, texts, hers))
+        shapes.push(expand_shape(item, texts, her_forms))
       }
 
       :list(shapes)
@@ -190,7 +194,7 @@ fn expand_shape(shape: Shape, texts: Catalog, hers: Forms) -> Shape {
     :object(members) => {
       var shapes = Members(), stems = Set<Text>()
       for key, member in members {
-        invariant every stem in stems { has_forms(shapes, members, stem, hers) }
+        invariant every stem in stems { has_forms(shapes, members, stem, her_forms) }
         invariant every stem: Text {
           if is_family(members, stem) { _rest.has(spelled(stem, :other)) or stems.has(stem) }
         }
@@ -198,14 +202,14 @@ fn expand_shape(shape: Shape, texts: Catalog, hers: Forms) -> Shape {
         invariant every done, part in members {
           _rest.has(done)
             or part is :text(_)
-            or (shapes.get(done) is some(expanded) and is_expansion(expanded, part, hers))
+            or (shapes.get(done) is some(expanded) and is_expansion(expanded, part, her_forms))
         }
 
         if family_of(members, key) is some(family) {
           // The whole family goes where its first key was.
-          if stems.add(family.stem) { add_family(edit shapes, family, members, texts, hers) }
+          if stems.add(family.stem) { add_family(edit shapes, family, members, texts, her_forms) }
         } else {
-          shapes[key] = expand_shape(member, texts, hers)
+          shapes[key] = expand_shape(member, texts, her_forms)
         }
       }
 
@@ -214,15 +218,21 @@ fn expand_shape(shape: Shape, texts: Catalog, hers: Forms) -> Shape {
   }
 }
 
-fn add_family(edit shapes: Members, family: Family, members: Members, texts: Catalog, hers: Forms) {
-  claim if succeeds { has_forms(shapes, members, family.stem, hers) }
+fn add_family(
+  edit shapes: Members,
+  family: Family,
+  members: Members,
+  texts: Catalog,
+  her_forms: Forms,
+) {
+  claim if succeeds { has_forms(shapes, members, family.stem, her_forms) }
   claim every key: Text {
     identical(shapes.get(key), (old shapes).get(key))
       or (shapes.get(key) is some(:text(_)) and is_free(members, key))
   }
 
   for form in Form.all {
-    if not family.needs(form, hers) { continue }
+    if not family.needs(form, her_forms) { continue }
     (key, id) = (key_for(family.stem, form), family.id(form))
     is_taken = if members.get(key) is some(member) { member is not :text(_) } else { texts.has(id) }
     if is_taken { fail Clash { id } }
@@ -241,27 +251,27 @@ spec fn is_family(members: Members, stem: Str) -> Bool {
 // The source doesn't use this key for an object or a list.
 spec fn is_free(members: Members, key: [u8]) -> Bool { members.get(key) is none | some(:text(_)) }
 
-spec fn has_forms(expanded: Members, members: Members, stem: Str, hers: Forms) -> Bool {
-  every form in hers {
+spec fn has_forms(expanded: Members, members: Members, stem: Str, her_forms: Forms) -> Bool {
+  every form in her_forms {
     expanded.get(spelled(stem, form)) is some(:text(_)) and is_free(members, spelled(stem, form))
   }
 }
 
 // Each family of the object that `source` has at `route` has her forms there in `expanded`.
-pub spec fn covers(expanded: Shape, source: Shape, route: Route, hers: Forms) -> Bool {
+pub spec fn covers(expanded: Shape, source: Shape, route: Route, her_forms: Forms) -> Bool {
   match route {
     :here => if source is :object(members) {
       expanded is :object(shapes) and every stem: Text {
-        if is_family(members, stem) { has_forms(shapes, members, stem, hers) }
+        if is_family(members, stem) { has_forms(shapes, members, stem, her_forms) }
       }
     }
     :through(step, rest) => if inside(source, step) is some(part) and part is not :text(_) {
-      inside(expanded, step) is some(expanded_part) and covers(expanded_part, part, rest, hers)
+      inside(expanded, step) is some(expanded_part) and covers(expanded_part, part, rest, her_forms)
     }
   }
 }
 
-spec fn is_expansion(expanded: Shape, source: Shape, hers: Forms) -> Bool {
+spec fn is_expansion(expanded: Shape, source: Shape, her_forms: Forms) -> Bool {
   (if source is :text(_) { expanded is :text(_) })
-    and every route: Route { covers(expanded, source, route, hers) }
+    and every route: Route { covers(expanded, source, route, her_forms) }
 }

@@ -17,13 +17,13 @@ test parse {
 const polish: Forms = [:one, :few, :many, :other]
 
 // The source as it is for her language, on one line.
-fn expanded(source: Str, hers: Forms) -> Text {
-  document = expand(catalog.parse(source), hers)
+fn expanded(source: Str, her_forms: Forms) -> Text {
+  document = expand(catalog.parse(source), her_forms)
   expect document.shape.texts().map(id => copy id) == document.texts.keys()
 
   // Renames are found among just these messages.
   parsed = catalog.parse(source)
-  expect Map.of_pairs(contents(parsed, hers).map((id, found) => (copy id, copy found.wording)))
+  expect Map.of_pairs(contents(parsed, her_forms).map((id, found) => (copy id, copy found.wording)))
     == document.texts
   json.parse(document.shape.export(document.texts).encode()).json()
 }
@@ -90,7 +90,7 @@ test "with no forms known, a key of the new source has no old wording but its ow
   expect old_wordings(old_sources, new_sources, polish).get("n_few") == "N"
 }
 
-test "a source's messages have their forms, once hers are known" {
+test "a source's messages have their forms, once her forms are known" {
   source = catalog.parse(`{"a": [{"n_one": "1", "n_two": "2", "n_other": "N"}], "kind_other": "K"}`)
   expect contents(source, polish) == Map.of_pairs([
     ("a.0.n_one", Content { wording: "1", form: :one }),
@@ -105,8 +105,8 @@ test "a source's messages have their forms, once hers are known" {
 
 test "an id that another key gives is an ordinary message, whether or not she needs that form" {
   source = catalog.parse(`{"a": {"n_one": "1", "n_other": "N"}, "a.n_few": "F"}`)
-  hers: Forms = each(polish, [:other])
-  expect contents(source, hers)["a.n_few"] == Content { wording: "F" }
+  her_forms: Forms = each(polish, [:other])
+  expect contents(source, her_forms)["a.n_few"] == Content { wording: "F" }
 }
 
 test "an extra form is one that a family lacks, wherever the existing file keeps it" {

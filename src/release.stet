@@ -24,9 +24,9 @@ pub fn Release.new(
   saved: Saved,
 ) -> Release {
   // Each form that she needs has a place in the export, and a message that's approved or counted.
-  claim if succeeds and saved.plurals is some(hers) {
+  claim if succeeds and saved.plurals is some(her_forms) {
     every route: Route {
-      plurals.covers(result.shape, old new_sources.shape, route, hers)
+      plurals.covers(result.shape, old new_sources.shape, route, her_forms)
         and if text_at(result.shape, route) is some(id) {
           result.review.messages.any(message => message.id == id)
         }
@@ -68,8 +68,8 @@ pub fn Release.new(
     plurals.contents(new_sources, saved.plurals),
   )
   old_wordings = plurals.old_wordings(old_sources, new_sources.texts, saved.plurals)
-  var Document { shape, texts, hints, .. } = if saved.plurals is some(hers) {
-    plurals.expand(new_sources, hers)
+  var Document { shape, texts, hints, .. } = if saved.plurals is some(her_forms) {
+    plurals.expand(new_sources, her_forms)
   } else {
     new_sources
   }

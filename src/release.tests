@@ -58,10 +58,10 @@ fn look_up(export: json.Doc, key: Key, is_dotted: Bool) -> Text? {
 }
 
 // The wording of this key's message, if it has one.
-fn wording_of(source: Source, key: Key, hers: [Form]?) -> Text? {
+fn wording_of(source: Source, key: Key, her_forms: [Form]?) -> Text? {
   other = source.get(Key { ..key, form: :other })
   is_family = key.stem is :n and source.has(Key { ..key, form: :one }) and other is not none
-  forms = hers else return source.get(key)
+  forms = her_forms else return source.get(key)
   if not is_family or (key.form is :zero and source.has(key)) { return source.get(key) }
   if forms.has(key.form) { source.get(key) else other } else { none }
 }
@@ -95,7 +95,7 @@ test "as the shape and her forms change, each form is exported in its place or w
   groups: List<Group>,
   steps: Steps,
 ) {
-  var source = Source(), is_dotted = false, hers: Forms? = none
+  var source = Source(), is_dotted = false, her_forms: Forms? = none
   for group in groups { write(edit source, group) }
 
   // She starts with a translation of every key, even those that the source doesn't have.
@@ -113,28 +113,28 @@ test "as the shape and her forms change, each form is exported in its place or w
       :rewrite(group) => write(edit source, group)
       :reshape => is_dotted = not is_dotted
       :give_forms(forms) => {
-        hers = Forms.of(forms + [:other])
-        file.plurals = hers
+        her_forms = Forms.of(forms + [:other])
+        file.plurals = her_forms
       }
       :approve(_) | :approve_all | :release => {}
     }
 
     var release = Release.new(old_sources, file_of(source, is_dotted), existing, file)
-    needed = all_keys().filter(key => wording_of(source, key, hers) is not none)
+    needed = all_keys().filter(key => wording_of(source, key, her_forms) is not none)
     expect release.review.messages.size == needed.size
     for count, key in needed {
       position = release.review.messages.find_where(message => message.id == key.id())
         else panic("it isn't queued")
-      expect release.review.messages[position].source == wording_of(source, key, hers)
+      expect release.review.messages[position].source == wording_of(source, key, her_forms)
       if step is :approve_all or (step is :approve(chosen) and chosen % needed.size == count) {
         translated[key] = "{number} {key.id()}"
-        made_for[key] = wording_of(source, key, hers)
+        made_for[key] = wording_of(source, key, her_forms)
         written.push((key.id(), copy translated[key]))
         release.review.approve(position, translated[key])
       }
     }
 
-    waiting = needed.filter(key => made_for[key] != wording_of(source, key, hers))
+    waiting = needed.filter(key => made_for[key] != wording_of(source, key, her_forms))
     expect release.review.words_waiting() == 2 * waiting.size
 
     export = release.shape.export(release.review.approved_catalog()).encode()
@@ -159,19 +159,22 @@ test "as the shape and her forms change, each form is exported in its place or w
 }
 
 // What a key's message is compared by. Its form counts only in a family, once her forms are known.
-fn content_of(source: Source, key: Key, hers: [Form]?) -> (Text, Form?)? {
+fn content_of(source: Source, key: Key, her_forms: [Form]?) -> (Text, Form?)? {
   is_family = key.stem is :n and [Form.one, :other].all(form => source.has(Key { ..key, form }))
-  (try wording_of(source, key, hers), if is_family and hers is not none { key.form } else { none })
+  (
+    try wording_of(source, key, her_forms),
+    if is_family and her_forms is not none { key.form } else { none },
+  )
 }
 
-fn renamed_from(before: Source, after: Source, key: Key, hers: [Form]?) -> Key? {
-  content = try content_of(after, key, hers)
+fn renamed_from(before: Source, after: Source, key: Key, her_forms: [Form]?) -> Key? {
+  content = try content_of(after, key, her_forms)
   came = all_keys().filter(other => {
-    content_of(after, other, hers) == content and wording_of(before, other, hers) is none
+    content_of(after, other, her_forms) == content and wording_of(before, other, her_forms) is none
   })
 
   went = all_keys().filter(other => {
-    content_of(before, other, hers) == content and wording_of(after, other, hers) is none
+    content_of(before, other, her_forms) == content and wording_of(after, other, her_forms) is none
   })
 
   if came == [key] and went.size == 1 { went[0] } else { none }
@@ -198,18 +201,19 @@ test "as groups of keys move, just the renamed messages take over a translation"
     }
   }
 
-  hers: Forms? = if forms is some(given) { Forms.of(given + [:other]) } else { none }
-  translated_keys = all_keys().filter(key => wording_of(before, key, hers) is not none) + strays
+  her_forms: Forms? = if forms is some(given) { Forms.of(given + [:other]) } else { none }
+  translated_keys =
+    all_keys().filter(key => wording_of(before, key, her_forms) is not none) + strays
   translated = Map.of(translated_keys, key => (key, "first {key.id()}"))
   release = Release.new(
     file_of(before, false),
     file_of(after, true),
     file_of(translated, true),
-    Saved { ..Saved.empty(), plurals: hers },
+    Saved { ..Saved.empty(), plurals: her_forms },
   )
   for message in release.review.messages {
     key = all_keys().first_where(key => key.id() == message.id) else panic("it isn't a key")
-    old_key = renamed_from(before, after, key, hers)
+    old_key = renamed_from(before, after, key, her_forms)
     expect release.hints.get(message.id)?.renamed_from == old_key?.id()
     if not translated.has(key) and old_key is some(from) {
       expect message.status is :approved and message.history.last()?.text == translated[from]

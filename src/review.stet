@@ -92,7 +92,7 @@ pub fn Review.new(
           and existing.get(id) == text
           and known.all(translation => translation.text != text))
         or (existing.get(id) == text
-          and is_taken_back(known, text)
+          and existing_may_pick(known, text)
           and is_current_for(known, message.source))
     }
   }
@@ -279,7 +279,7 @@ pub proof fn across_sessions(
               and old_sources.get(after.id) == after.source
               and before.history.all(known => known.text != text))
             or (existing.get(after.id) is some(text)
-              and is_taken_back(before.history, text)
+              and existing_may_pick(before.history, text)
               and after.history.last()?.source == before.source)
         }
       }
@@ -295,8 +295,8 @@ pub proof fn across_sessions(
         if after.id == before.id
             and existing.get(after.id) is some(text)
             and before.history.any(known => known.text == text) {
-          (is_taken_back(before.history, text) or after.history == before.history)
-            and if is_taken_back(before.history, text) and text != "" {
+          (existing_may_pick(before.history, text) or after.history == before.history)
+            and if existing_may_pick(before.history, text) and text != "" {
               after.history.last()?.text == text
                 and after.history.last()?.source == before.history.last()?.source
             }
@@ -306,8 +306,10 @@ pub proof fn across_sessions(
   }
 }
 
-// The current translation came from the existing file, and `text` was saved for the same wording.
-spec fn is_taken_back(history: [Translation], text: Str) -> Bool {
+// The existing file may make `text` current, since the current translation came from that file, and
+// `text` was saved for the same wording. If it's another text, that takes a change back. If it's
+// the current one, nothing changes.
+spec fn existing_may_pick(history: [Translation], text: Str) -> Bool {
   history.last() is some(current)
     and current.is_from_existing
     and history.any(known => known.text == text and known.source == current.source)

@@ -41,8 +41,8 @@ fn first_word(text: Str) -> Str {
 // Each text is what follows a number. Two or more capitals that touch the translation's make it a
 // code, such as 2FA, unless the wording has the same ones, as "10 MB" has for "10MB".
 pub fn shares_capitals(translation: Str, wording: Str) -> Bool {
-  hers = leading_capitals(translation)
-  hers.size < 2 or hers == leading_capitals(unicode.trim(wording))
+  touching = leading_capitals(translation)
+  touching.size < 2 or touching == leading_capitals(unicode.trim(wording))
 }
 
 fn leading_capitals(text: Str) -> Str { text[..text.bytes.skip(0, capitals)] }
