@@ -1,4 +1,4 @@
-// What the screen shows, and what each key does.
+// What the screen shows, and what the keys do, apart from `s` and `q`, which are in saving.stet.
 import unicode
 import extra/term_ui as ui
 import extra/tui { Run, Style }
@@ -11,22 +11,28 @@ import ./suggestions { Suggestion }
 
 const muted = Style { dim: true }
 const warning = Style { color: :yellow }
-const max_editor_rows = 5
+const max_draft_rows = 5
 const label_width = 6
 const max_scroll_rows = 5
 const title_margin = 4  // the columns of a panel's top border that its title can't use
 
+const border_rows = 2  // above and below a panel
+const header_rows = 1
+const check_rows = 1   // below the draft
+const footer_rows = 2  // a notice, and the keys
+
+// What's never cut.
+const min_details_rows = border_rows + 1  // a line of the wording
+const min_editor_rows = border_rows + 1   // a line of the draft
+const min_footer_rows = 1                 // the line that says if a save has failed
+
 // She decides nothing in a smaller terminal. A narrower one has no room for a wide letter of the
 // wording.
-const min_rows = 7
+const min_rows = min_details_rows + min_editor_rows + min_footer_rows
 const min_columns = 18
 
-// The least that each part of the screen needs.
-const header_rows = 1
-const details_rows = 3  // a line of the wording, and its borders
-const editor_rows = 4   // a line of the draft, one that checks it, and their borders
-const footer_rows = 2
-const rows_for_all = header_rows + details_rows + editor_rows + footer_rows
+// With fewer, the header is hidden while she edits.
+const rows_for_all = header_rows + min_details_rows + min_editor_rows + check_rows + footer_rows
 
 data Badge { mark: Str, title: Str, color: tui.Color }
 
@@ -75,7 +81,7 @@ fn layout(edit app: App, rows: Size) {
     if app.draft is none { decision_keys(edit app) }
   }
 
-  rows_left = rows - details_rows - if has_header { header_rows } else { 0 }
+  rows_left = rows - min_details_rows - if has_header { header_rows } else { 0 }
   ui.column(height: :at_most(rows_left), () => {
     if app.draft is not none { editor(edit app, max_rows: rows_left - footer_rows) }
     footer(app)
@@ -106,10 +112,10 @@ fn decision_keys(edit app: App) {
   if ui.is_pressed(:char('u'), help: "undo") { app.undo() }
 }
 
-// It takes at most `max_rows`, but always shows a line of the draft.
+// It takes at most `max_rows`, unless that leaves no line for the draft.
 fn editor(edit app: App, max_rows: Size) {
-  draft_rows = (max_rows - editor_rows + 1).clamp(1, max_editor_rows)
-  height: ui.Length = :at_most(max(max_rows, editor_rows - 1))
+  draft_rows = (max_rows - border_rows - check_rows).clamp(1, max_draft_rows)
+  height: ui.Length = :at_most(max(max_rows, min_editor_rows))
   ui.panel("Edit (Enter approves, Ctrl-J starts a line)", height: height, padding: (1, 0), () => {
     source = app.current().source
     edit draft = app.draft else return
