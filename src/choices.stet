@@ -1,13 +1,13 @@
 // ICU's rules for a message that has a `plural`, a `select` or a `selectordinal`.
 import unicode
 import ./placeholders { Choice, find_choices, follows_odd_run }
+import ./plurals { Form }
 import ./syntax
 
 // Why the application couldn't fill a translation in.
 pub type Fault = wrong_label(choice: Text, label: Text) | no_other(choice: Text) | quote
 
 const digits = ascii_set("0123456789")
-const plural_forms = ["zero", "one", "two", "few", "many", "other"]
 
 spec fn lacks_other(text: Str) -> Bool {
   any choice in find_choices(text) { not labels(choice).has("other") }
@@ -95,7 +95,7 @@ fn without_offset(head: Str) -> Str {
 }
 
 fn suits_plural(label: Str) -> Bool {
-  plural_forms.has(label)
+  Form.from_name(label) is not none
     or (label.strip_prefix("=") is some(number) and after_number(number) == "")
 }
 

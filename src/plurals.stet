@@ -66,7 +66,7 @@ fn add_families(edit found: List<Family>, shape: Shape) {
   }
 }
 
-// From the id of each form that a family lacks to the id whose wording it takes.
+// From the id of each form that a family has no key for to the id of its `other` form.
 type Gaps = Map<Text, Text>
 
 fn gaps(source: Document) -> Gaps {
@@ -80,8 +80,23 @@ fn gaps(source: Document) -> Gaps {
   found
 }
 
-// Returns the messages that the source has for her language. Unlike `expand`, it refuses no source,
-// since nothing is exported in the old one's shape.
+data Wording { text: Str, is_from_other: Bool }
+
+// A form's wording is the source's own text for its id, or else that of its family's `other` form.
+//
+// The three functions below share this rule, and differ in which forms they apply it to:
+// - `contents` is for finding renames, so it has the forms that she needs.
+// - `old_wordings` is for recording what a translation was made for, so it has all six.
+// - `expand` is for the queue and the export, so it has the forms that she needs, and each has to
+//   have a place. It's the only one that refuses a source.
+fn wording_of(id: Str, other_id: Str, texts: Catalog) -> Wording {
+  from texts
+
+  own = texts.get(id) else return Wording { text: texts[other_id], is_from_other: true }
+  Wording { text: own, is_from_other: false }
+}
+
+// Returns the messages that the source has for her language, old or new.
 pub fn contents(source: Document, her_forms: Forms?) -> Contents {
   claim if her_forms is none {
     every id: Text {
@@ -96,15 +111,11 @@ pub fn contents(source: Document, her_forms: Forms?) -> Contents {
   for family in families(source.shape) {
     for form in Form.all {
       id = family.id(form)
-      is_gap = not family.forms.has(form)
 
-      // A key outside the family gives this id.
-      if is_gap and source.texts.has(id) { continue }
+      // If a key outside the family gives this id, it stays an ordinary message.
+      if not family.forms.has(form) and source.texts.has(id) { continue }
       if family.needs(form, forms) {
-        found[id] = Content {
-          wording: source.texts[if is_gap { family.other_id } else { id }],
-          form,
-        }
+        found[id] = Content { wording: wording_of(id, family.other_id, source.texts).text, form }
       } else {
         _ = found.swap_remove(id)
       }
@@ -125,8 +136,8 @@ pub fn old_wordings(
   var wordings = take old_sources.texts
   for id, other_id in missing {
     // With no forms known, a key of the new source is an ordinary message.
-    if wordings.has(id) or (her_forms is none and new_sources.has(id)) { continue }
-    wordings[id] = copy wordings[other_id]
+    if her_forms is none and new_sources.has(id) { continue }
+    wordings[id] = copy wording_of(id, other_id, wordings).text
   }
 
   wordings
@@ -140,7 +151,7 @@ pub fn find_extra_form(source: Document, existing: Catalog) -> Text? {
 // She needs a form whose key or id the source uses for something else.
 pub data Clash { id: Text }
 
-// Returns the source as it is for her language.
+// Returns the new source as it is for her language.
 pub fn expand(source: Document, her_forms: Forms) -> Document {
   // Every family, at any depth, has a message for each of her forms, under that form's key.
   claim if succeeds {
@@ -163,12 +174,14 @@ pub fn expand(source: Document, her_forms: Forms) -> Document {
   shape = expand_shape(source.shape, source.texts, her_forms)
   missing = gaps(source)
   var texts = Catalog(), hints = source.hints
+  texts.reserve(source.texts.size)
   for id in shape.texts() {
-    if source.texts.get(id) is some(wording) {
-      texts[id] = wording
+    if missing.get(id) is some(other_id) {
+      wording = wording_of(id, other_id, source.texts)
+      texts[id] = wording.text
+      if wording.is_from_other { hints[id] = Hint { wording_from: other_id } }
     } else {
-      texts[id] = source.texts[missing[id]]
-      hints[id] = Hint { wording_from: missing[id] }
+      texts[id] = source.texts[id]
     }
   }
 
