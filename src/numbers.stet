@@ -15,15 +15,19 @@ pub type Carry =
 // In "1,250.5", the groups are 1, 250 and 5. Languages agree on those, but not on the separators.
 type Number { start: Size, end: Size, spelling: Str, groups: List<Str>, separators: List<Str> }
 
+// A wording or a translation, with its numbers. `other_digits` has its digits of other scripts.
+type Passage { text: Str, numbers: List<Number>, other_digits: Text }
+
 // What digits are there for, as in "2 files", "MP3" and "%2$s".
 type Role = amount | in_name | in_printf
 
 const digits = ascii_set("0123456789")
-const printf_options = ascii_set("0123456789$.+-#")
+const printf_lead_in = ascii_set("0123456789$.+-#")  // between the % and the 5 of %1$-5d
 const separating_marks = [".", ",", ":", "/", "'", "’"]
 const separating_spaces = [" ", "\u{a0}", "\u{2009}", "\u{202f}"]
 
 // `translation` is of the wording `before`. Either every changed number is carried, or none is.
+// `correspond`, `find_counterpart` and `respell` each look for one kind of doubt.
 pub fn carry(before: Str, after: Str, translation: Str) -> Carry {
   spec was = find_numbers(before)
   spec now = find_numbers(after)
@@ -62,48 +66,35 @@ pub fn carry(before: Str, after: Str, translation: Str) -> Carry {
   news = find_numbers(after)
   if olds.size != news.size { return :unclear }
   if every index, from in olds { from.spelling == news[index].spelling } { return :unchanged }
-  if setting(before, olds) != setting(after, news) { return :unclear }
-  if exact_labels(before) != exact_labels(after) { return :unclear }
 
-  // A number in another script is never carried, so it mustn't change or be the one that did.
-  others = [other_digits(before), other_digits(translation)]
-  if others[0] != other_digits(after) { return :unclear }
+  (earlier, present) = (Passage.new(before, olds), Passage.new(after, news))
+  if not correspond(earlier, present) { return :unclear }
 
-  translated = find_numbers(translation)
-  var changes = List<Change>(), spellings: List<Text> = translated.map(number => number.spelling)
-  for index, from in olds {
-    invariant are_carried(spellings, translated, olds, news, index)
+  translated = Passage.new(translation, find_numbers(translation))
+  var changes = List<Change>()
+  var spellings: List<Text> = translated.numbers.map(number => number.spelling)
+  for index, from in earlier.numbers {
+    invariant are_carried(spellings, in_translation, was, now, index)
     invariant every done in 0..index {
-      olds[done].spelling == news[done].spelling
-        or (is_only(olds, olds[done]) and is_only(translated, olds[done]))
+      was[done].spelling == now[done].spelling
+        or (is_only(was, was[done]) and is_only(in_translation, was[done]))
     }
 
-    to = news[index]
+    to = present.numbers[index]
     if from.spelling == to.spelling { continue }
-    if find_only(olds, from) is none { return :unclear }
-    if others.any(found => found.contains(from.groups.join(""))) { return :unclear }
-    target = find_only(translated, from) else return :unclear
-    if role(translation, translated[target]) != role(before, from) { return :unclear }
-    if not units.shares_capitals(translation[translated[target].end..], before[from.end..]) {
-      return :unclear
-    }
-
-    if from.may_be_date() and not keeps_equal_groups(from, to) { return :unclear }
-    spellings[target] = respell(from, to, translated[target]) else return :unclear
+    target = find_counterpart(from, earlier, translated) else return :unclear
+    spellings[target] = respell(from, to, translated.numbers[target]) else return :unclear
     changes.push(Change { from: from.spelling, to: to.spelling })
   }
 
   // A number that loses a separator may become a name, as in `{1 000}` and `{500}`.
-  changed = with_spellings(translation, translated, spellings)
+  changed = with_spellings(translation, translated.numbers, spellings)
   if not placeholders.are_in_step(changed, translation) { return :unclear }
   :carried(changed, changes)
 }
 
-// A label such as `=5` is never carried, so the 5 in its arm mustn't change without it.
-fn exact_labels(text: Str) -> List<Str> {
-  if not text.has('=') { return [] }
-  parts = placeholders.find_markup(text).filter(markup => markup.placeholder is none)
-  parts.map(markup => text[markup.start..markup.end]).filter(part => part.has('='))
+fn Passage.new(text: Str, take numbers: List<Number>) -> Passage {
+  Passage { text, numbers, other_digits: other_digits(text) }
 }
 
 // Returns the digits of other scripts that `text` has, written as 0 to 9.
@@ -116,30 +107,101 @@ fn other_digits(text: Str) -> Text {
   found
 }
 
-// Returns the text that says what the numbers mean: whatever touches the first, its sign or
-// currency, all that's between them, and the word after the last, which may be its unit. If two
-// wordings agree on that, their numbers correspond in order.
-fn setting(text: Str, numbers: [Number]) -> List<Text> {
+// The first doubt is whether the two wordings use their numbers in the same way.
+
+// If so, each number of one corresponds to the one at the same index in the other. A number in
+// another script is never carried, so it mustn't have changed.
+fn correspond(earlier: Passage, present: Passage) -> Bool {
+  setting(earlier.text, earlier.numbers) == setting(present.text, present.numbers)
+    and exact_labels(earlier.text) == exact_labels(present.text)
+    and earlier.other_digits == present.other_digits
+}
+
+// The text that says what a wording's numbers mean. The word after the last is read in two ways,
+// since each misses a change that the other sees.
+data Setting {
+  prefix: Str,  // whatever touches the first number
+  currency: Text,  // its sign or currency, even if that stands apart
+  between: List<Str>,  // all that's between each number and the next
+  unit: Text,  // past any tags and marks, so that `<b>5</b> MB` differs from `<b>5</b> GB`
+  unit_as_written: Str,  // with its marks, which may be the unit, so that 5’ differs from 5”
+}
+
+fn setting(text: Str, numbers: [Number]) -> Setting {
+  from text
   require not numbers.is_empty()
 
   lead = text[..numbers[0].start]
+  rest = text[numbers[numbers.size - 1].end..]
   (_, prefix) = unicode.split_suffix_where(lead, char => not char.is_space())
-  var parts: List<Text> = [prefix, units.trailing_currency(lead)]
-  for index in 1..numbers.size {
-    parts.push(text[numbers[index - 1].end..numbers[index].start])
+  Setting {
+    prefix,
+    currency: units.trailing_currency(lead),
+    between: List.filled_by(numbers.size - 1, at => text[numbers[at].end..numbers[at + 1].start]),
+    unit: units.leading_unit(rest),
+    unit_as_written: units.leading_as_written(rest),
+  }
+}
+
+// A label such as `=5` is never carried, so the 5 in its arm mustn't change without it.
+fn exact_labels(text: Str) -> List<Str> {
+  if not text.has('=') { return [] }
+  parts = placeholders.find_markup(text).filter(markup => markup.placeholder is none)
+  parts.map(markup => text[markup.start..markup.end]).filter(part => part.has('='))
+}
+
+// The second is which number of the translation stands for one that changed.
+
+// Returns its position among the translation's numbers, or none if there's any doubt.
+fn find_counterpart(number: Number, wording: Passage, translation: Passage) -> Size? {
+  // The same digits mustn't appear twice in either text, even in another script.
+  if find_only(wording.numbers, number) is none { return none }
+  position = try find_only(translation.numbers, number)
+  plain = number.groups.join("")
+  if wording.other_digits.contains(plain) or translation.other_digits.contains(plain) {
+    return none
   }
 
-  rest = text[numbers[numbers.size - 1].end..]
-  parts + [units.leading_as_written(rest), units.leading_unit(rest)]
+  // Digits that are part of a code, such as MP3 or 2FA, may only look like the number.
+  found = translation.numbers[position]
+  is_used_alike = role(translation.text, found) == role(wording.text, number)
+    and units.shares_capitals(translation.text[found.end..], wording.text[number.end..])
+  if is_used_alike { position } else { none }
+}
+
+// Returns the position of the number that has the digits of `wanted`, if there's just one.
+fn find_only(numbers: [Number], wanted: Number) -> Size? {
+  claim (result is not none) == is_only(numbers, wanted)
+  claim if result is some(only) {
+    only < numbers.size
+      and every at, number in numbers { (number.groups == wanted.groups) == (at == only) }
+  }
+
+  if numbers.count(number => number.groups == wanted.groups) != 1 { return none }
+  numbers.find_where(number => number.groups == wanted.groups)
 }
 
 fn role(text: Str, number: Number) -> Role {
   lead = text[..number.start]
   if lead.bytes.last() is some(byte) and byte.is_letter() { return :in_name }
-  is_printf = lead.trim_chars(printf_options).ends_with("%")
+  is_printf = lead.trim_chars(printf_lead_in).ends_with("%")
     and text.get(number.end) is some(next)
     and (next.is_letter() or next == '$')
   if is_printf { :in_printf } else { :amount }
+}
+
+// The third is how the translation would spell the new number.
+
+// Spells `to` in the way that the translation spelled `from`. Returns none if that gives no example
+// of a separator, or of the order of a date.
+fn respell(from: Number, to: Number, translated: Number) -> Text? {
+  claim if result is some(spelling) { is_spelled(spelling, to.groups, translated.separators) }
+
+  if not to.separators.is_empty() and to.separators != from.separators { return none }
+  if from.may_be_date() and not keeps_equal_groups(from, to) { return none }
+  var spelling: Text = to.groups[0]
+  for index, group in to.groups[1..] { spelling.add("{translated.separators[index]}{group}") }
+  spelling
 }
 
 fn Number.may_be_date(self) -> Bool {
@@ -156,28 +218,7 @@ fn keeps_equal_groups(from: Number, to: Number) -> Bool {
   }
 }
 
-// Returns the position of the number that has the digits of `wanted`, if there's just one.
-fn find_only(numbers: [Number], wanted: Number) -> Size? {
-  claim (result is not none) == is_only(numbers, wanted)
-  claim if result is some(only) {
-    only < numbers.size
-      and every at, number in numbers { (number.groups == wanted.groups) == (at == only) }
-  }
-
-  if numbers.count(number => number.groups == wanted.groups) != 1 { return none }
-  numbers.find_where(number => number.groups == wanted.groups)
-}
-
-// Spells `to` in the way that the translation spelled `from`. Returns none if that would take a
-// separator which the translation gives no example of.
-fn respell(from: Number, to: Number, translated: Number) -> Text? {
-  claim if result is some(spelling) { is_spelled(spelling, to.groups, translated.separators) }
-
-  if not to.separators.is_empty() and to.separators != from.separators { return none }
-  var spelling: Text = to.groups[0]
-  for index, group in to.groups[1..] { spelling.add("{translated.separators[index]}{group}") }
-  spelling
-}
+// Rewriting a text, and reading its numbers.
 
 fn with_spellings(text: Str, numbers: [Number], spellings: [Text]) -> Text {
   proved require are_in_order(numbers, text.size) and spellings.size == numbers.size

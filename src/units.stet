@@ -12,14 +12,16 @@ pub fn trailing_currency(text: Str) -> Text {
   if is_code or word.chars.any(is_currency) or word is "-" | "−" { word } else { "" }
 }
 
-// Returns the word that `text` starts with, or "" if the sentence ends first.
+// Returns the word that `text` starts with, past any tags and marks, or "" if the sentence ends
+// first. So it can't see a unit that's only a mark or a tag.
 pub fn leading_unit(text: Str) -> Text {
   plain = without_tags(text)
   unicode.trim_where(first_word(unwrapped(plain)), char => is_wrapping(char) or ends_sentence(char))
 }
 
 // Returns what `text` starts with, up to a space, with its marks and tags. Those that only close
-// after it are left out, since they'd come later if the sentence went on.
+// after it are left out, since they'd come later if the sentence went on. It can't see the unit in
+// `</b> MB`, which `leading_unit` can.
 pub fn leading_as_written(text: Str) -> Str {
   word = first_word(text)
   var rest = word
