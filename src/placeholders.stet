@@ -5,6 +5,9 @@ import ./syntax { is_flat, placeholder_at }
 // it stands for, spelled without its format or spaces. Where a placeholder has others inside it, as
 // `{n, plural, one {# file} other {{n} files}}` and `{total:{width}}` do, it's none for every part
 // but the closing brace. `is_after_percent` is true if that placeholder is opened as `%{name}` is.
+//
+// A malformed format's placeholder is spelled as in "malformed {n}". So it matches only the same
+// fault, and a refusal can show it as it is.
 pub data Markup {
   start: Size,
   end: Size,
@@ -19,8 +22,9 @@ pub data Mismatch { missing: List<Text>, unknown: List<Text> }
 // text after the last.
 pub data Choice { name: SignedName, kind: Str, heads: List<Str> = [], ending: Str = "" }
 
-// A choice, or a format with placeholders inside, whose closing brace hasn't been reached.
-type Open { placeholder: Text, is_after_percent: Bool, place: Place }
+// A choice, or a format with placeholders inside, whose closing brace hasn't been reached. A format
+// is malformed if it has a `{` that starts no placeholder.
+type Open { placeholder: Text, is_after_percent: Bool, place: Place, is_malformed: Bool = false }
 
 // `choice` is a position in the scan's `choices`.
 type Place = between_arms(choice: Size) | in_arm(choice: Size) | in_format
@@ -185,8 +189,10 @@ fn Open.new(text: Str, start: Size, name: SignedName, place: Place) -> Open {
 
 // Returns the markup that closes the innermost choice or format.
 fn close(edit open: List<Open>, start: Size, end: Size) -> Markup {
-  Open { placeholder, is_after_percent, .. } = open.pop() else panic("something is open")
-  Markup { start, end, placeholder, is_after_percent }
+  Open { placeholder, is_after_percent, is_malformed, .. } =
+    open.pop() else panic("something is open")
+  spelling = if is_malformed { "malformed {placeholder}" } else { placeholder }
+  Markup { start, end, placeholder: spelling, is_after_percent }
 }
 
 // Whether an odd number of `byte` come directly before `at`. A pair of them is just text.
@@ -211,8 +217,7 @@ pub fn follows_odd_run(text: Str, at: Size, byte: u8) -> Bool {
 fn read_stray(text: Str, start: Size, edit open: List<Open>) -> Markup? {
   if open.last()?.place != :in_format { return none }
   if text.get(start + 1) == '}' { return Markup { start, end: start + 2 } }
-  edit format = open[open.size - 1]
-  format.placeholder = "malformed {format.placeholder.trim_prefix("malformed ")}"
+  open[open.size - 1].is_malformed = true
   none
 }
 

@@ -106,6 +106,11 @@ test "a plural that has lost a comma, or had its keyword translated, is refused"
   expect compare(`{n, plural, other {# files}}`, broken) is not none
 }
 
+test "a format is called malformed once, however many stray braces it has" {
+  expect names(each(`{n, pluriel, other {# a}}`, `{n, pluriel, one {# a other {# b}`))
+    == [`malformed {n}`]
+}
+
 table Name | text: Str {
   plain    | "n"
   capital  | "N"
