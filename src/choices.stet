@@ -1,7 +1,7 @@
 // ICU's rules for a message that has a `plural`, a `select` or a `selectordinal`.
 import unicode
-import ./placeholders { Choice, find_choices, follows_odd_run }
 import ./plurals { Form }
+import ./scanner { Choice, find_choices, follows_odd_run }
 import ./syntax
 
 // Why the application couldn't fill a translation in.

@@ -1,6 +1,7 @@
 // Carries a number that changed in the source over to a translation, where that's unambiguous.
 import unicode
 import ./placeholders
+import ./scanner
 import ./units
 import ./words
 
@@ -58,7 +59,7 @@ pub fn carry(before: Str, after: Str, translation: Str) -> Carry {
   // `carry` checks this one itself, and gives up if it doesn't hold.
   claim if result is :carried(changed, _) {
     every name: Text {
-      placeholders.names(changed).has(name) == placeholders.names(translation).has(name)
+      scanner.names(changed).has(name) == scanner.names(translation).has(name)
     }
   }
 
@@ -146,7 +147,7 @@ fn setting(text: Str, numbers: [Number]) -> Setting {
 // A label such as `=5` is never carried, so the 5 in its arm mustn't change without it.
 fn exact_labels(text: Str) -> List<Str> {
   if not text.has('=') { return [] }
-  parts = placeholders.find_markup(text).filter(markup => markup.placeholder is none)
+  parts = scanner.find_markup(text).filter(markup => markup.placeholder is none)
   parts.map(markup => text[markup.start..markup.end]).filter(part => part.has('='))
 }
 

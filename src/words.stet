@@ -1,18 +1,18 @@
 // Splits a message into the words that a translator has to translate.
 import unicode
-import ./placeholders
+import ./scanner
 
 // A stretch of a message between its placeholders, and the byte at which that starts.
 pub data Prose { offset: Size, text: Str }
 
 pub fn prose(message: Str) -> List<Prose> {
   // The stretches are just the gaps before, between and after the markup.
-  spec found = placeholders.find_markup(message)
+  spec found = scanner.find_markup(message)
   claim result.size == found.size + 1
   claim every index, stretch in result { is_gap(stretch, message, found, index) }
 
   var stretches = List<Prose>(), at = 0
-  for index, markup in placeholders.find_markup(message) {
+  for index, markup in scanner.find_markup(message) {
     invariant stretches.size == index and at == if index == 0 { 0 } else { found[index - 1].end }
     invariant every done, stretch in stretches { is_gap(stretch, message, found, done) }
 
@@ -24,12 +24,7 @@ pub fn prose(message: Str) -> List<Prose> {
   stretches
 }
 
-pub spec fn is_gap(
-  stretch: Prose,
-  message: [u8],
-  found: [placeholders.Markup],
-  index: Int,
-) -> Bool {
+pub spec fn is_gap(stretch: Prose, message: [u8], found: [scanner.Markup], index: Int) -> Bool {
   start = found.get(index - 1)?.end else 0
   end = found.get(index)?.start else message.size
   start <= end <= message.size and stretch.offset == start and stretch.text == message[start..end]
