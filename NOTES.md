@@ -68,8 +68,8 @@ These are the rules that neither SPEC.md nor README.md gives.
 ### Suggestions and numbers
 - An exact match has the same wording, byte for byte. An approximate one shares at least half of the
   two wordings' words, in order, ignoring case, and is shown as 99% at most. In a tie, the message's
-  own translation comes first. A translation that was corrected or withdrawn isn't offered, but
-  correcting a renamed message doesn't correct its old id's.
+  own translation comes first. Correcting a renamed message doesn't correct its old id's
+  translation, which is still offered.
 - Numbers are carried into a suggestion, never by `k`, and either all the changed ones are or none.
 - For a carry, both wordings must have as many numbers, the same text between them, the same sign or
   currency on the first and the same word or placeholder after the last. A currency that stands apart
