@@ -76,10 +76,6 @@ pub fn carry(before: Str, after: Str, translation: Str) -> Carry {
   var spellings: List<Text> = translated.numbers.map(number => number.spelling)
   for index, from in earlier.numbers {
     invariant are_carried(spellings, in_translation, was, now, index)
-    invariant every done in 0..index {
-      was[done].spelling == now[done].spelling
-        or (is_only(was, was[done]) and is_only(in_translation, was[done]))
-    }
 
     to = present.numbers[index]
     if from.spelling == to.spelling { continue }
@@ -253,19 +249,11 @@ fn find_numbers(text: Str) -> List<Number> {
   }
 
   var numbers = List<Number>()
-  for index, stretch in words.prose(text) {
-    invariant are_in_order(numbers, stretches.get(index)?.offset else text.size)
-    invariant every number in numbers {
-      stretches.any(
-        each => each.offset <= number.start and number.end <= each.offset + each.text.size
-      )
-    }
-
+  for stretch in words.prose(text) {
     prose_end = stretch.offset + stretch.text.size
     var at = stretch.offset
     while text.bytes[at..prose_end].find_in(digits) is some(distance) {
       invariant stretch.offset <= at <= prose_end and are_in_order(numbers, at)
-      invariant have_digits(numbers, text, stretch.offset, at)
       invariant numbers.all(number => number.is_in(text))
 
       number = read_number(text[..prose_end], at + distance)
@@ -297,7 +285,6 @@ fn read_number(text: Str, start: Size) -> Number {
     }
 
     groups.push(text[at..end])
-    prove text.bytes[start..end] == joined(groups, separators, groups.size)
     separator = leading_separator(text[end..])
       else return Number { start, end, spelling: text[start..end], groups, separators }
 

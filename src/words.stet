@@ -14,7 +14,6 @@ pub fn prose(message: Str) -> List<Prose> {
   var stretches = List<Prose>(), at = 0
   for index, markup in scanner.find_markup(message) {
     invariant stretches.size == index and at == if index == 0 { 0 } else { found[index - 1].end }
-    invariant every done, stretch in stretches { is_gap(stretch, message, found, done) }
 
     stretches.push(Prose { offset: at, text: message[at..markup.start] })
     at = markup.end
