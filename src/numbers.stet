@@ -106,7 +106,7 @@ fn other_digits(text: Str) -> Text {
 
 // The first doubt is whether the two wordings use their numbers in the same way.
 
-// If so, each number of one corresponds to the one at the same index in the other. A number in
+// Whether each number of one wording means what the other's at the same index does. A number in
 // another script is never carried, so it mustn't have changed.
 fn correspond(earlier: Passage, present: Passage) -> Bool {
   setting(earlier.text, earlier.numbers) == setting(present.text, present.numbers)
@@ -149,7 +149,7 @@ fn exact_labels(text: Str) -> List<Str> {
 
 // The second is which number of the translation stands for one that changed.
 
-// Returns its position among the translation's numbers, or none if there's any doubt.
+// Returns where the translation has this number of the wording, or none if there's any doubt.
 fn find_counterpart(number: Number, wording: Passage, translation: Passage) -> Size? {
   // The same digits mustn't appear twice in either text, even in another script.
   if find_only(wording.numbers, number) is none { return none }
